@@ -1,0 +1,25 @@
+// Rigs that several modules' tests share.
+import ./circuit { Circuit, Section }
+import ./parts { Chamber, Fluid, Tube, Valve }
+import ./stroke
+
+pub fn plain_circuit() -> Circuit {
+  Circuit {
+    fluid: Fluid {},
+    beats_per_minute: 60.0,
+    shape: :sine(stroke.Sine { systole: 0.35 }),
+    stroke_ml: 80.0,
+    reservoir_mmhg: 10.0,
+    inlet: Valve { open_area_cm2: 5.0, leak_area_cm2: 0.0, opening_ms: 10.0, closing_ms: 10.0 },
+    pump: Chamber { air_ml: 0.0, wall_ml_per_mmhg: 0.05 },
+    valve: Valve { open_area_cm2: 2.0, leak_area_cm2: 0.01, opening_ms: 20.0, closing_ms: 60.0 },
+    sections: [
+      Section {
+        chamber: Chamber { air_ml: 1000.0, wall_ml_per_mmhg: 0.1 },
+        tube: Tube { length_mm: 400.0, bore_mm: 25.0 },
+        resistance: 1.2,
+      },
+    ],
+    samples_per_beat: 1000,
+  }
+}

@@ -1,0 +1,212 @@
+// Steps the rig's pressures and flows through a beat. The water goes round one loop:
+//
+//     reservoir -> inlet valve -> pump chamber -> test valve -> sections -> reservoir
+//
+// Each step is implicit (backward Euler, solved by Newton's method), so that a stiff chamber or a
+// short tube can't make it blow up.
+import ./parts { Chamber, FlowLine, FlowStep, Fluid, Tube, Valve, atmosphere_mmhg }
+import ./stroke
+
+pub const picoliters_per_ml = 1e9
+
+const max_pressure_mmhg = 1e9  // No real rig comes near this or a liter in one sample.
+const max_sample_picoliters = 1_000_000_000_000
+const vapor_mmhg = 47.0 - atmosphere_mmhg  // Water at body temperature boils below this.
+const max_newton_rounds = 100
+const newton_tolerance = 1e-7
+
+pub type SamplesPerBeat = Int where 100 <= it <= 1_000_000
+pub type Picoliters = Int where -max_sample_picoliters <= it <= max_sample_picoliters
+
+// A rig with every knob replaced by its value.
+pub data Circuit {
+  fluid: Fluid,
+  beats_per_minute: F64,
+  shape: stroke.Shape,
+  stroke_ml: F64,
+  reservoir_mmhg: F64,
+  inlet: Valve,
+  pump: Chamber,
+  valve: Valve,
+  sections: List<Section>,
+  samples_per_beat: SamplesPerBeat,
+}
+
+// A chamber, and the tube and resistor that drain it.
+pub data Section { chamber: Chamber, tube: Tube, resistance: F64 }
+
+// What the instruments around the test valve show at the end of one time step.
+pub data Sample {
+  piston_ml: F64,
+  upstream_mmhg: F64,
+  downstream_mmhg: F64,
+  flow_ml_per_s: F64,
+  volume: Picoliters,  // This is a whole number so that volumes add up exactly.
+  opening: F64,
+}
+
+// `pressures` has the reservoir at both ends, and the chambers between. `flows[i]` runs from
+// `pressures[i]` to `pressures[i + 1]`.
+pub data State { pressures: List<F64>, flows: List<F64>, inlet_opening: F64, valve_opening: F64 }
+
+pub type Breakdown = cavitation | unsolvable
+
+// Space that every step reuses. It's indexed as a State is.
+type Workspace {
+  pressures: List<F64>,
+  flows: List<F64>,
+  lines: List<FlowLine>,
+  supplies: List<F64>,  // what each chamber would hold if no water flowed in or out
+  offsets: List<F64>,
+  ratios: List<F64>,
+}
+
+pub fn Sample.drop_mmhg(self) -> F64 { @upstream_mmhg - @downstream_mmhg }
+
+pub fn Circuit.step_seconds(self) -> F64 { 60.0 / @beats_per_minute / F64(@samples_per_beat) }
+
+pub fn Circuit.at_rest(self) -> State {
+  State {
+    pressures: List.filled(@sections.size + 3, @reservoir_mmhg),
+    flows: List.filled(@sections.size + 2, 0.0),
+    inlet_opening: 0.0,
+    valve_opening: 0.0,
+  }
+}
+
+// The water in each chamber, starting with the pump's.
+pub fn Circuit.stored_ml(self, state: State) -> List<F64> {
+  List.filled_by(@sections.size + 1, i => @chamber(i + 1).stored_ml(state.pressures[i + 1]))
+}
+
+// Runs from the start of one stroke to the start of the next.
+pub fn Circuit.run_beat(self, edit state: State) -> List<Sample> {
+  claim if succeeds { result.size == @samples_per_beat }
+
+  var workspace = Workspace(state), samples = List<Sample>(), piston_before = 0.0
+  samples.reserve(@samples_per_beat)
+  for index in 0..@samples_per_beat {
+    time = if index + 1 == @samples_per_beat {
+      1.0
+    } else {
+      F64(index + 1) / F64(@samples_per_beat)
+    }
+
+    piston_ml = @stroke_ml * @shape.travel(time)
+    @step(edit state, edit workspace, piston_ml - piston_before)
+    samples.push(@sample(state, piston_ml))
+    piston_before = piston_ml
+  }
+
+  samples
+}
+
+fn Workspace.new(state: State) -> Workspace {
+  Workspace {
+    pressures: state.pressures,
+    flows: state.flows,
+    lines: List.filled(state.flows.size, FlowLine {}),
+    supplies: List.filled(state.flows.size, 0.0),
+    offsets: List.filled(state.flows.size, 0.0),
+    ratios: List.filled(state.flows.size, 0.0),
+  }
+}
+
+fn Circuit.chamber(self, index: Int) -> Chamber {
+  if index == 1 { @pump } else { @sections[index - 2].chamber }
+}
+
+fn Circuit.flow_line(self, state: State, index: Int, step: FlowStep) -> FlowLine {
+  match index {
+    0 => @inlet.flow_line(@fluid, state.inlet_opening, step)
+    1 => @valve.flow_line(@fluid, state.valve_opening, step)
+    else => @sections[index - 2].tube.flow_line(@fluid, @sections[index - 2].resistance, step)
+  }
+}
+
+fn Circuit.sample(self, state: State, piston_ml: F64) -> Sample {
+  picoliters = (state.flows[1] * @step_seconds() * picoliters_per_ml).round()
+  volume =
+    picoliters.to_int(-max_sample_picoliters, max_sample_picoliters) else fail Breakdown.unsolvable
+  Sample {
+    piston_ml,
+    upstream_mmhg: state.pressures[1],
+    downstream_mmhg: state.pressures[2],
+    flow_ml_per_s: state.flows[1],
+    volume,
+    opening: state.valve_opening,
+  }
+}
+
+// Advances by one sample, during which the piston pushes `pushed_ml` into the pump chamber.
+fn Circuit.step(self, edit state: State, edit workspace: Workspace, pushed_ml: F64) {
+  seconds = @step_seconds()
+  inlet_drop = state.pressures[0] - state.pressures[1]
+  valve_drop = state.pressures[1] - state.pressures[2]
+  state.inlet_opening = @inlet.move_leaflets(state.inlet_opening, inlet_drop, seconds)
+  state.valve_opening = @valve.move_leaflets(state.valve_opening, valve_drop, seconds)
+  for i in 1..state.flows.size {
+    workspace.supplies[i] = @chamber(i).stored_ml(state.pressures[i])
+  }
+
+  workspace.supplies[1] += pushed_ml
+
+  var is_solved = false
+  for _ in 0..max_newton_rounds {
+    is_solved = @improve(state, edit workspace, seconds)
+    if is_solved { break }
+  }
+
+  if workspace.pressures.any(pressure => pressure < vapor_mmhg) { fail Breakdown.cavitation }
+  if not is_solved or workspace.pressures.any(pressure => pressure > max_pressure_mmhg) {
+    fail Breakdown.unsolvable
+  }
+
+  for i, pressure in workspace.pressures { state.pressures[i] = pressure }
+  for i, flow in workspace.flows { state.flows[i] = flow }
+}
+
+// One round of Newton's method. Returns true once the guesses have stopped changing.
+//
+// Each chamber only touches its two neighbors. So a sweep down the loop writes each pressure as
+// `offset + ratio * next pressure`, and a sweep back up fills them in.
+fn Circuit.improve(self, state: State, edit workspace: Workspace, seconds: F64) -> Bool {
+  for i, before in state.flows {
+    workspace.lines[i] =
+      @flow_line(state, i, FlowStep { before, guess: workspace.flows[i], seconds })
+  }
+
+  workspace.offsets[0] = @reservoir_mmhg
+  for i in 1..state.flows.size {
+    chamber = @chamber(i)
+    guess = workspace.pressures[i]
+    inflow = workspace.lines[i - 1]
+    outflow = workspace.lines[i]
+    compliance = chamber.compliance(guess)
+    surplus = workspace.supplies[i] - chamber.stored_ml(guess) + compliance * guess
+    net_flow = inflow.at(workspace.offsets[i - 1]) - outflow.at_no_drop
+    conductance = inflow.per_mmhg * (1.0 - workspace.ratios[i - 1]) + outflow.per_mmhg
+    stiffness = 1.0 / (compliance + seconds * conductance)
+    workspace.offsets[i] = (surplus + seconds * net_flow) * stiffness
+    workspace.ratios[i] = seconds * outflow.per_mmhg * stiffness
+  }
+
+  var is_solved = true
+  for i in reverse 0..state.flows.size {
+    next = workspace.pressures[i + 1]
+    pressure = workspace.offsets[i] + workspace.ratios[i] * next
+    flow = workspace.lines[i].at(pressure - next)
+    is_solved = is_solved
+      and is_close(pressure, workspace.pressures[i])
+      and is_close(flow, workspace.flows[i])
+
+    // Boyle's law means nothing past a vacuum, so a guess may go only halfway there.
+    workspace.pressures[i] = max(pressure, (workspace.pressures[i] - atmosphere_mmhg) / 2.0)
+    workspace.flows[i] = flow
+  }
+
+  is_solved
+}
+
+// This is false if either is NaN.
+fn is_close(a: F64, b: F64) -> Bool { (a - b).abs() < newton_tolerance * (1.0 + b.abs()) }

@@ -1,0 +1,78 @@
+import ./benches { plain_circuit }
+
+type Size3 = small | medium | large
+
+fn Size3.pick(self, small: F64, medium: F64, large: F64) -> F64 {
+  match self {
+    :small => small
+    :medium => medium
+    :large => large
+  }
+}
+
+// The sizes run from much stiffer than one time step to much slower than a beat.
+data Piece { air: Size3, wall: Size3, length: Size3, resistance: Size3 }
+
+fn Piece.section(self) -> Section {
+  Section {
+    chamber: Chamber {
+      air_ml: @air.pick(0.0, 5.0, 5000.0),
+      wall_ml_per_mmhg: @wall.pick(1e-5, 0.01, 2.0),
+    },
+    tube: Tube { length_mm: @length.pick(1.0, 300.0, 5000.0), bore_mm: 20.0 },
+    resistance: @resistance.pick(0.0, 1.0, 20.0),
+  }
+}
+
+test "no water is made or lost" (first: Piece, second: Piece?, leak: Size3) {
+  var rig = Circuit { ..plain_circuit(), sections: [first.section()], samples_per_beat: 200 }
+  if second is some(piece) { rig.sections.push(piece.section()) }
+  rig.valve.leak_area_cm2 = leak.pick(0.0, 0.01, 1.0)
+  rig.pump.air_ml = 100.0
+  var state = rig.at_rest(), workspace = Workspace(state), expected = rig.stored_ml(state)
+  for index in 0..400 {
+    pushed_ml = if index % 200 < 100 { 0.5 } else { -0.5 }
+    rig.step(edit state, edit workspace, pushed_ml)
+    expected[0] += pushed_ml
+    for i, edit water in expected { water += (state.flows[i] - state.flows[i + 1]) * 0.005 }
+  }
+
+  for i, water in rig.stored_ml(state) { expect water.is_near(expected[i], 1e-6) }
+}
+
+test "once the valve has shut, a chamber drains through its resistor as e to the -t/RC" {
+  var rig = plain_circuit()
+  rig.valve.leak_area_cm2 = 0.0
+  rig.sections[0].chamber = Chamber { air_ml: 0.0, wall_ml_per_mmhg: 0.8 }
+  rig.sections[0].tube = Tube { length_mm: 1.0, bore_mm: 50.0 }
+  var state = rig.at_rest()
+  samples = rig.run_beat(edit state)
+  decay = (samples[999].downstream_mmhg - 10.0) / (samples[599].downstream_mmhg - 10.0)
+  expect decay.is_near((-0.4 / (1.2 * 0.8)).exp(), 1e-3)
+}
+
+test "a beat is one whole stroke" {
+  rig = plain_circuit()
+  var state = rig.at_rest()
+  samples = rig.run_beat(edit state)
+  expect samples.size == 1000
+  expect samples[349].piston_ml.is_near(80.0, 1e-9)
+  expect samples[999].piston_ml == 0.0
+}
+
+test "a piston that draws through a pinhole boils the water" {
+  var rig = plain_circuit()
+  rig.inlet.open_area_cm2 = 0.01
+  rig.pump = each(
+    Chamber { air_ml: 0.0, wall_ml_per_mmhg: 0.01 },
+    Chamber { air_ml: 1.0, wall_ml_per_mmhg: 0.001 },
+  )
+  var state = rig.at_rest()
+  expect rig.run_beat(edit state) fails :cavitation
+}
+
+test "numbers that overflow are a failure, and not a result" {
+  rig = Circuit { ..plain_circuit(), stroke_ml: 1e300 }
+  var state = rig.at_rest()
+  expect rig.run_beat(edit state) fails :unsolvable
+}
