@@ -1,0 +1,67 @@
+// Runs beats from rest until two in a row agree. Only this module can make a SettledBeat.
+import ./circuit { Circuit, Sample }
+
+const agreeing_mmhg = 0.01
+const agreeing_ml_per_s = 0.1
+const agreeing_share_of_stroke = 1e-5
+
+pub type BeatCount = Int where it >= 2, "must be at least 2, so that two beats can be compared"
+
+// `stored_ml` is the water in each chamber at the end of the beat.
+pub data Beat { samples: List<Sample>, stored_ml: List<F64> }
+
+pub type SettledBeat {
+  pub readonly circuit: Circuit,
+  pub readonly number: Int,  // counted from rest
+  pub readonly previous: Beat,
+  pub readonly beat: Beat,
+}
+  claim @beat.samples.size == @circuit.samples_per_beat
+  claim beats_agree(@previous, @beat, @circuit.stroke_ml)
+
+pub type Unsettled = still_changing(beats: Int) | broke_down(beat: Int, circuit.Breakdown)
+
+// The stored water matters as much as the waveforms. A large chamber can go on filling for hundreds
+// of beats, while its pressure barely moves from one to the next.
+pub fn beats_agree(a: Beat, b: Beat, stroke_ml: F64) -> Bool {
+  a.samples.size == b.samples.size
+    and a.stored_ml.size == b.stored_ml.size
+    and (every i in 0..a.stored_ml.size {
+      (a.stored_ml[i] - b.stored_ml[i]).abs() <= agreeing_share_of_stroke * stroke_ml
+    })
+    and (every i in 0..a.samples.size { samples_agree(a.samples[i], b.samples[i]) })
+}
+
+fn samples_agree(a: Sample, b: Sample) -> Bool {
+  (a.upstream_mmhg - b.upstream_mmhg).abs() <= agreeing_mmhg
+    and (a.downstream_mmhg - b.downstream_mmhg).abs() <= agreeing_mmhg
+    and (a.flow_ml_per_s - b.flow_ml_per_s).abs() <= agreeing_ml_per_s
+}
+
+// This always starts from rest, so the same settings give the same beat whatever was tried before.
+pub fn settle(rig: Circuit, max_beats: BeatCount) -> SettledBeat {
+  claim if succeeds { identical(result.circuit, rig) }
+
+  var state = rig.at_rest(), previous: Beat? = none
+  for number in 1..=max_beats {
+    samples = rig.run_beat(edit state) catch e { fail Unsettled.broke_down(number, e) }
+    beat = Beat { samples, stored_ml: rig.stored_ml(state) }
+    if previous is some(earlier) and beats_agree(earlier, beat, rig.stroke_ml) {
+      return SettledBeat { circuit: rig, number, previous: earlier, beat }
+    }
+
+    previous = beat
+  }
+
+  fail Unsettled.still_changing(max_beats)
+}
+
+pub fn Unsettled.message(self) -> Text {
+  match self {
+    :still_changing(beats) =>
+      "the beats were still changing after {beats} of them; raise max_beats or samples_per_beat"
+    :broke_down(beat, :cavitation) => "in beat {beat} the pressure fell so low that the water would boil; check the valves and tubing"
+    :broke_down(beat, :unsolvable) =>
+      "in beat {beat} the pressures and flows couldn't be solved; check the rig's numbers and units"
+  }
+}

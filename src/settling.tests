@@ -1,0 +1,51 @@
+import ./benches { plain_circuit }
+
+fn mean_pressure(samples: [Sample]) -> F64 {
+  samples.sum(sample => sample.downstream_mmhg) / F64(samples.size)
+}
+
+test "a settled beat is the same as one from much later" {
+  var rig = Circuit { ..plain_circuit(), samples_per_beat: 200 }
+  rig.sections[0].chamber.air_ml = each(50.0, 1000.0, 20_000.0)
+  settled = settle(rig, 1000)
+  var state = rig.at_rest()
+  for _ in 0..3 * settled.number { _ = rig.run_beat(edit state) }
+  expect mean_pressure(rig.run_beat(edit state)).is_near(mean_pressure(settled.beat.samples), 0.005)
+}
+
+test "a huge chamber that's still filling hasn't settled, though its waveforms agree" {
+  var rig = plain_circuit()
+  rig.sections[0].chamber.wall_ml_per_mmhg = 1e6
+  var state = rig.at_rest()
+  for _ in 0..5 { _ = rig.run_beat(edit state) }
+  first = rig.run_beat(edit state)
+  second = rig.run_beat(edit state)
+  expect every i in 0..first.size { samples_agree(first[i], second[i]) }
+  expect settle(rig, 20) fails :still_changing(20)
+}
+
+test "the beat limit is exact" {
+  needed = settle(plain_circuit(), 100).number
+  expect settle(plain_circuit(), needed).number == needed
+  expect settle(plain_circuit(), needed - 1) fails :still_changing(_)
+}
+
+test "a difference in any one sample is a disagreement" {
+  beat = settle(plain_circuit(), 100).beat
+  var other = copy beat
+  edit sample = other.samples[each(0, 500, 999)]
+  match each(0..4) {
+    0 => sample.upstream_mmhg += 0.02
+    1 => sample.downstream_mmhg -= 0.02
+    2 => sample.flow_ml_per_s += 0.2
+    else => sample.flow_ml_per_s = F64.nan()
+  }
+
+  expect beats_agree(beat, beat, 80.0) and not beats_agree(beat, other, 80.0)
+}
+
+test "a breakdown says which beat it was in" {
+  var rig = plain_circuit()
+  rig.inlet.open_area_cm2 = 0.01
+  expect settle(rig, 100) fails :broke_down(1, :cavitation)
+}
