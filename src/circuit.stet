@@ -200,8 +200,9 @@ fn Circuit.improve(self, state: State, edit workspace: Workspace, seconds: F64) 
       and is_close(pressure, workspace.pressures[i])
       and is_close(flow, workspace.flows[i])
 
-    // Boyle's law means nothing past a vacuum, so a guess may go only halfway there.
-    workspace.pressures[i] = max(pressure, (workspace.pressures[i] - atmosphere_mmhg) / 2.0)
+    // Boyle's law means nothing past a vacuum, so a guess stops short of one. If it stays this low,
+    // the step fails as cavitation.
+    workspace.pressures[i] = max(pressure, (vapor_mmhg - atmosphere_mmhg) / 2.0)
     workspace.flows[i] = flow
   }
 

@@ -76,3 +76,12 @@ test "numbers that overflow are a failure, and not a result" {
   var state = rig.at_rest()
   expect rig.run_beat(edit state) fails :unsolvable
 }
+
+test "a pull far past a vacuum is cavitation too" {
+  var rig = plain_circuit()
+  rig.pump.wall_ml_per_mmhg = 1e-4
+  rig.inlet.closing_ms = 0.1
+  var state = rig.at_rest()
+  _ = rig.run_beat(edit state)
+  expect rig.run_beat(edit state) fails :cavitation
+}
