@@ -60,7 +60,8 @@ pub fn Unsettled.message(self) -> Text {
   match self {
     :still_changing(beats) =>
       "the beats were still changing after {beats} of them; raise max_beats or samples_per_beat"
-    :broke_down(beat, :cavitation) => "in beat {beat} the pressure fell so low that the water would boil; check the valves and "
+    :broke_down(beat, :cavitation) =>
+      "in beat {beat} the pressure fell so low that the water would boil; check the valves and "
         + "tubing, or raise samples_per_beat if the leaflets are very quick"
     :broke_down(beat, :unsolvable) =>
       "in beat {beat} the pressures and flows couldn't be solved; check the rig's numbers and units"

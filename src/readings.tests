@@ -1,0 +1,55 @@
+import ./benches { plain_circuit }
+import ./circuit { Circuit }
+
+fn readings_of(rig: Circuit) -> Readings { measure(settling.settle(rig, 200)) }
+
+test "the forward volume is the stroke, less what the pump chamber swallows" {
+  var rig = Circuit { ..plain_circuit(), samples_per_beat: 4000 }
+  rig.pump.wall_ml_per_mmhg = 0.002
+  rig.inlet.closing_ms = 1.0
+  found = readings_of(rig)
+  swallowed = 0.002 * (found.systolic_mmhg - 10.0)
+  expect ml(found.tallies.forward.volume).is_near(80.0 - swallowed, 0.2)
+}
+
+test "the mean pressure is the reservoir's, plus the flow times the resistance" {
+  var rig = Circuit { ..plain_circuit(), beats_per_minute: each(45.0, 120.0) }
+  rig.sections[0].tube.bore_mm = 60.0  // This is too wide to add friction of its own.
+  found = readings_of(rig)
+  expect found.mean_mmhg.is_near(10.0 + 1.2 * found.output_l_per_min * 1000.0 / 60.0, 0.1)
+  expect found.diastolic_mmhg < found.mean_mmhg < found.systolic_mmhg
+}
+
+test "a quick, short valve measures as its own open area, in any fluid" {
+  var rig = plain_circuit()
+  rig.fluid.density_g_per_ml = each(1.0, 1.2)
+  rig.valve.open_area_cm2 = each(0.8, 2.0)
+  rig.valve.opening_ms = 1.0
+  rig.valve.length_mm = 0.1
+  ejection = readings_of(rig).ejection else panic("the valve opens")
+  expect (ejection.orifice_cm2 / rig.valve.open_area_cm2).is_near(1.0, 0.01)
+  expect ejection.mean_drop_mmhg < ejection.peak_drop_mmhg
+}
+
+test "slower leaflets lose more in closing, and a wider gap leaks more" {
+  var slow = plain_circuit(), leaky = plain_circuit(), tight = plain_circuit()
+  slow.valve.closing_ms = 200.0
+  leaky.valve.leak_area_cm2 = 0.02
+  tight.valve.leak_area_cm2 = 0.0
+  plain = readings_of(plain_circuit()).tallies
+  expect readings_of(slow).tallies.closing.volume < plain.closing.volume < 0
+  expect (ml(readings_of(leaky).tallies.leakage.volume) / ml(plain.leakage.volume)).is_near(
+    2.0,
+    0.1,
+  )
+  expect readings_of(tight).tallies.leakage.volume == 0
+}
+
+test "a stuck valve has no pressure drop or regurgitant fraction to report" {
+  var rig = plain_circuit()
+  rig.valve.leak_area_cm2 = 0.0
+  rig.valve.cracking_mmhg = 1e6
+  found = readings_of(rig)
+  expect found.ejection is none and regurgitant_percent(found.tallies) is none
+  expect found.tallies.leakage.samples == 1000
+}
