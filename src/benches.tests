@@ -23,3 +23,16 @@ pub fn plain_circuit() -> Circuit {
     samples_per_beat: 1000,
   }
 }
+
+const aortic_bytes: [u8] = embed "../examples/aortic.json"
+
+// The example's rig file, with each first text replaced by the second.
+pub fn aortic_file(changes: [(Str, Str)] = []) -> Text {
+  var text = aortic_bytes.utf8_lossy()
+  for (from, to) in changes {
+    if not text.contains(from) { panic("the example doesn't have the text to change") }
+    text = text.replace(from, to)
+  }
+
+  text
+}

@@ -1,0 +1,176 @@
+// The rig file, which describes the bench and where its knobs are now.
+import format
+import json { Json }
+import scan
+import ./circuit { Circuit, SamplesPerBeat }
+import ./knobs { Dial, Knob, Position }
+import ./parts { Fluid, NonNegative, Positive, Tube, Valve }
+import ./settling { BeatCount, SettledBeat }
+import ./stroke
+
+// A number, or the name of the knob that sets it.
+type Amount = fixed(json.Number) | knob(Text)
+
+type Rate = F64 where 0.0 < it <= 10_000.0, "must be above 0, and at most 10000"
+type Sections = List<Section> where it.size > 0, "needs at least one section"
+
+data Piston { beats_per_minute: Rate, stroke_ml: Amount, shape: stroke.Shape }
+data Chamber { air_ml: Amount = :fixed(json.Number.from_int(0)), wall_ml_per_mmhg: Positive }
+
+data Section {
+  chamber: Chamber,
+  tube: Tube,
+  resistance_mmhg_s_per_ml: Amount = :fixed(json.Number.from_int(0)),
+}
+
+data KnobEntry { at: Position, dial: format.Flat<Dial> }
+
+data RigFile {
+  fluid: Fluid = Fluid {},
+  piston: Piston,
+  reservoir_mmhg: NonNegative,
+  inlet: Valve,
+  pump_chamber: Chamber,
+  valve: Valve,
+  sections: Sections,
+  knobs: List<KnobEntry> = [],
+  samples_per_beat: SamplesPerBeat = 4000,
+  max_beats: BeatCount = 500,
+}
+
+Amount is Json { tag = :untagged }
+RigFile is Json
+
+// Every amount in `file` names a knob that exists, and is in range at all of that knob's positions.
+pub type Rig { file: RigFile, pub readonly knobs: List<Knob> }
+
+pub data Invalid { message: Text }
+
+// Somewhere in the file that an amount is used, and the unit that it's in.
+data Use { path: Text, amount: Amount, unit: Text, may_be_zero: Bool = true }
+
+pub fn parse(text: Str) -> Rig {
+  file = json.decode_strict<RigFile>(text, accepts_non_finite: false) catch e {
+    offset = e.offset else fail Invalid { message: "{e}" }
+    fail Invalid { message: "line {scan.position(text, offset).line}: {e}" }
+  }
+
+  var knobs = List<Knob>()
+  for entry in file.knobs {
+    dial = entry.dial.value
+    if find_knob(knobs, dial.name) is not none {
+      fail Invalid { message: "two knobs are named {dial.name}" }
+    }
+
+    knobs.push(knob_at(dial, entry.at))
+  }
+
+  uses = file.uses()
+  for use in uses { use.check(knobs) }
+  for knob in knobs { check_driven(knob.dial.name, uses) }
+  Rig { file, knobs }
+}
+
+// Moves a knob by hand, which a lock doesn't prevent.
+pub fn Rig.set(edit self, name: Str, position: Position) {
+  index = find_knob(@knobs, name) else fail Invalid { message: "there's no knob named {name}" }
+  @knobs[index] = knob_at(@knobs[index].dial, position)
+}
+
+// The unit of a knob's value.
+pub fn Rig.unit(self, knob: Knob) -> Text {
+  uses = @file.uses()
+  (uses.first_where(use => use.is_set_by(knob.dial.name)) else panic("every knob is used")).unit
+}
+
+pub fn Rig.circuit(self) -> Circuit {
+  Circuit {
+    fluid: @file.fluid,
+    beats_per_minute: @file.piston.beats_per_minute,
+    shape: @file.piston.shape,
+    stroke_ml: @value(@file.piston.stroke_ml),
+    reservoir_mmhg: @file.reservoir_mmhg,
+    inlet: @file.inlet,
+    pump: @chamber(@file.pump_chamber),
+    valve: @file.valve,
+    sections: @file.sections.map(section => circuit.Section {
+      chamber: @chamber(section.chamber),
+      tube: section.tube,
+      resistance: @value(section.resistance_mmhg_s_per_ml),
+    }),
+    samples_per_beat: @file.samples_per_beat,
+  }
+}
+
+pub fn Rig.settle(self) -> SettledBeat { settling.settle(@circuit(), @file.max_beats) }
+
+fn Rig.chamber(self, chamber: Chamber) -> parts.Chamber {
+  parts.Chamber { air_ml: @value(chamber.air_ml), wall_ml_per_mmhg: chamber.wall_ml_per_mmhg }
+}
+
+fn Rig.value(self, amount: Amount) -> F64 {
+  match amount {
+    :fixed(number) => number.float() else panic("parse read every number")
+    :knob(name) => @knobs[find_knob(@knobs, name) else panic("parse found every knob")].value()
+  }
+}
+
+fn find_knob(all: [Knob], name: Str) -> Size? { all.find_where(knob => knob.dial.name == name) }
+
+fn knob_at(dial: Dial, position: Position) -> Knob {
+  Knob(dial, position) catch e { fail Invalid { message: e.message() } }
+}
+
+fn RigFile.uses(self) -> List<Use> {
+  var uses: List<Use> = [
+    Use {
+      path: "piston.stroke_ml",
+      amount: @piston.stroke_ml,
+      unit: "mL stroke",
+      may_be_zero: false,
+    },
+    Use { path: "pump_chamber.air_ml", amount: @pump_chamber.air_ml, unit: "mL air" },
+  ]
+  for i, section in @sections {
+    air = section.chamber.air_ml
+    resistance = section.resistance_mmhg_s_per_ml
+    uses.push(Use { path: "sections[{i}].chamber.air_ml", amount: air, unit: "mL air" })
+    uses.push(Use {
+      path: "sections[{i}].resistance_mmhg_s_per_ml",
+      amount: resistance,
+      unit: "mmHg s/mL",
+    })
+  }
+
+  uses
+}
+
+fn Use.is_set_by(self, name: Str) -> Bool { @amount is :knob(own) and own == name }
+
+fn Use.check(self, all: [Knob]) {
+  rule = if @may_be_zero { "can't be negative" } else { "must be above 0" }
+  match @amount {
+    :fixed(number) => {
+      value = number.float() else fail Invalid { message: "{@path} is too large" }
+      if not @allows(value) { fail Invalid { message: "{@path} {rule}" } }
+    }
+    :knob(name) => {
+      index = find_knob(all, name)
+        else fail Invalid { message: "{@path}: there's no knob named {name}" }
+      if not all[index].dial.calibration.all(mark => @allows(mark.1)) {
+        fail Invalid { message: "{@path} {rule}, at every position of the knob {name}" }
+      }
+    }
+  }
+}
+
+fn Use.allows(self, value: F64) -> Bool { value > 0.0 or (@may_be_zero and value == 0.0) }
+
+// One knob may drive several parts, such as two linked chambers, as long as they're of one kind.
+fn check_driven(name: Str, uses: [Use]) {
+  driven = uses.filter(use => use.is_set_by(name))
+  first = driven.first() else fail Invalid { message: "nothing uses the knob {name}" }
+  if driven.first_where(use => use.unit != first.unit) is some(other) {
+    fail Invalid { message: "the knob {name} can't set both {first.path} and {other.path}" }
+  }
+}
