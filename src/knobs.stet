@@ -1,7 +1,8 @@
 // Knobs, the positions that they can stop at, and what each position does to the rig.
 import json { Json }
 
-pub type Position = Decimal(4) where -1_000_000_000 <= it <= 1_000_000_000
+pub type Number = Decimal(4)
+pub type Position = Number where -1_000_000_000 <= it <= 1_000_000_000
 pub type Step = Position where it > 0, "must be above 0"
 
 // Pairs of a position and the value that it gives, in the unit of whatever the knob adjusts.

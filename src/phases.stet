@@ -69,6 +69,8 @@ pub fn tally(samples: [Sample]) -> Tallies {
   tallies
 }
 
+pub fn Tallies.net_volume(self) -> Int { @forward.volume + @closing.volume + @leakage.volume }
+
 fn Tally.add(edit self, sample: Sample) {
   @samples += 1
   @volume += sample.volume

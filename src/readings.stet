@@ -27,17 +27,13 @@ pub fn measure(settled: SettledBeat) -> Readings {
     systolic_mmhg: highest(pressures),
     diastolic_mmhg: lowest(pressures),
     mean_mmhg: mean(pressures),
-    output_l_per_min: net_ml(tallies) * settled.circuit.beats_per_minute / 1000.0,
+    output_l_per_min: ml(tallies.net_volume()) * settled.circuit.beats_per_minute / 1000.0,
     tallies,
     ejection: measure_ejection(samples, settled.circuit.fluid.density_g_per_ml),
   }
 }
 
 pub fn ml(picoliters: Int) -> F64 { F64(picoliters) / picoliters_per_ml }
-
-pub fn net_ml(tallies: Tallies) -> F64 {
-  ml(tallies.forward.volume + tallies.closing.volume + tallies.leakage.volume)
-}
 
 // The share of the forward volume that flows back, or none if there's no forward volume.
 pub fn regurgitant_percent(tallies: Tallies) -> F64? {

@@ -1,0 +1,55 @@
+// These tests run the real main on a simulated machine.
+import server/scenarios { CommandResult, run_command }
+import ./benches { aortic_file }
+
+// Puts the example in rig.json with these changes, and with fewer samples to keep the tests quick.
+fn with_rig(changes: [(Str, Str)], scene: fn()) {
+  file =
+    aortic_file(changes).replace(`"reservoir_mmhg"`, `"samples_per_beat": 1000, "reservoir_mmhg"`)
+  scenarios.run(main, autostart: false, files: [("rig.json", file)], scene)
+}
+
+// The words that follow `label` on the first line that starts with it.
+fn row(output: Str, label: Str) -> List<Text> {
+  line =
+    output.lines().first_where(line => line.starts_with("  {label} ")) else panic("no such row")
+  line[2 + label.size..].words().map(word => Text(word))
+}
+
+fn number(output: Str, label: Str, column: Int = 0) -> F64 {
+  row(output, label)[column].to_float() else panic("that cell isn't a number")
+}
+
+fn refused(exit_code: u8, message: Str) -> CommandResult {
+  CommandResult { exit_code, stderr: "valvebench: {message}\n" }
+}
+
+test "the printed phases add up to the whole beat and the net volume" with scenarios {
+  with_rig([], () => {
+    output = run_command("rig.json --set stroke=70").stdout
+    expect row(output, "stroke") == ["70", "70", "mL", "stroke"]
+    expect ["forward", "closing", "leakage"].sum(phase => number(output, phase, 2)) == 1000.0
+    net = number(output, "forward") - number(output, "closing") - number(output, "leakage")
+    expect number(output, "net forward").is_near(net, 0.021)
+    expect number(output, "cardiac output").is_near(net * 70.0 / 1000.0, 0.01)
+  })
+}
+
+test "a rig that hasn't settled gives no numbers" with scenarios {
+  with_rig([(`"inlet"`, `"max_beats": 3, "inlet"`)], () => {
+    expect run_command("rig.json") == refused(
+      3,
+      "the rig didn't settle: the beats were still changing after 3 of them; "
+        + "raise max_beats or samples_per_beat",
+    )
+  })
+}
+
+test "bad input is refused" with scenarios {
+  with_rig([], () => {
+    expect run_command("x") == refused(2, `"x": no such file or folder`)
+    expect run_command("rig.json --set air") == refused(2, "--set air: expected KNOB=POSITION")
+    expect run_command("rig.json --set air=99")
+      == refused(2, "the knob air has no position 99; it has 1 to 15 in steps of 0.5")
+  })
+}

@@ -1,0 +1,85 @@
+// The text that the command prints.
+import unicode
+import ./knobs { position_text }
+import ./phases { Tally }
+import ./readings { Readings, ml }
+import ./rig { Rig }
+import ./settling { SettledBeat }
+
+// `before` is the rig as the technician has it now.
+pub fn settings(before: Rig, after: Rig) -> Text {
+  if after.knobs.is_empty() { return section("Settings", "The rig has no knobs.") }
+  var rows: List<List<Text>> = [["knob", "position", "gives"]]
+  for index, knob in after.knobs {
+    was = before.knobs[index].position()
+    remark = if knob.dial.locked {
+      "locked"
+    } else if was != knob.position() {
+      "turn from {position_text(was)}"
+    } else {
+      ""
+    }
+
+    value = "{fixed(knob.value(), 3).without_trailing_zeros()} {after.unit(knob)}"
+    rows.push([knob.dial.name, position_text(knob.position()), value, remark])
+  }
+
+  section("Settings", unicode.format_table(rows, [:left, :right]))
+}
+
+pub fn measurements(settled: SettledBeat, found: Readings) -> Text {
+  var rows: List<List<Text>> = [
+    ["systolic pressure", fixed(found.systolic_mmhg), "mmHg"],
+    ["diastolic pressure", fixed(found.diastolic_mmhg), "mmHg"],
+    ["mean pressure", fixed(found.mean_mmhg), "mmHg"],
+    ["cardiac output", fixed(found.output_l_per_min), "L/min"],
+  ]
+  if found.ejection is some(ejection) {
+    rows.push(["mean pressure drop", fixed(ejection.mean_drop_mmhg), "mmHg"])
+    rows.push(["peak pressure drop", fixed(ejection.peak_drop_mmhg), "mmHg"])
+    rows.push(["RMS forward flow", fixed(ejection.rms_ml_per_s), "mL/s"])
+    rows.push(["effective orifice area", fixed(ejection.orifice_cm2), "cm2"])
+  } else {
+    rows.push(["pressure drop", "none", "(no water was pushed through the valve)"])
+  }
+
+  if readings.regurgitant_percent(found.tallies) is some(percent) {
+    rows.push(["regurgitant fraction", fixed(percent), "%"])
+  }
+
+  title = "Measurements (beat {settled.number}, which agrees with the one before)"
+  section(title, unicode.format_table(rows, [:left, :right]))
+}
+
+pub fn volumes(settled: SettledBeat, found: Readings) -> Text {
+  step_ms = settled.circuit.step_seconds() * 1000.0
+  tallies = found.tallies
+  net = Tally { samples: settled.beat.samples.size, volume: tallies.net_volume() }
+  rows: List<List<Text>> = [
+    ["phase", "mL", "ms", "samples"],
+    volume_row("forward", tallies.forward, 1.0, step_ms),
+    volume_row("closing", tallies.closing, -1.0, step_ms),
+    volume_row("leakage", tallies.leakage, -1.0, step_ms),
+    volume_row("net forward", net, 1.0, step_ms),
+  ]
+  section("Volumes per beat", unicode.format_table(rows, [:left, :right, :right, :right]))
+}
+
+// Closing and leakage volumes are quoted as positive numbers, so their `direction` is -1.
+fn volume_row(name: Str, tally: Tally, direction: F64, step_ms: F64) -> List<Text> {
+  [
+    name,
+    fixed(direction * ml(tally.volume)),
+    fixed(F64(tally.samples) * step_ms, 1),
+    "{tally.samples}",
+  ]
+}
+
+fn section(title: Str, body: Str) -> Text {
+  "{title}\n" + body.lines().map(line => "  {line.trim_end()}\n").join("")
+}
+
+// Adding 0 turns a rounded -0 into 0.
+fn fixed(value: F64, places: Int = 2) -> Text { (value.round_to(places) + 0.0).to_fixed(places) }
+
+expect fixed(-0.001) == "0.00"
