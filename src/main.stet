@@ -11,9 +11,12 @@ import ./rig { Rig }
 data Options {
   rig_file: cli.File,
   moves: List<Text>,  // put a knob at a position first
+  csv: cli.File?,     // save every sample of the measured beat
 }
 
-Options is cli.Cli { rig_file as "RIG", moves as "--set KNOB=POSITION" }
+Options is cli.Cli {
+  rig_file as "RIG", moves as "--set KNOB=POSITION", csv as "--csv FILE"
+}
 
 table Trouble | exit_code: u8 {
   bad_input   | 2
@@ -41,8 +44,20 @@ fn read_rig(options: Options) -> Rig {
 
 fn read_position(digits: Str?) -> Position? { Position.of(try knobs.Number.read(try digits)) }
 
+fn protect_rig_file(options: Options) {
+  csv = options.csv else return
+  is_same = io.is_same_file(csv.path(), options.rig_file.path()) catch e {
+    fail Failure { trouble: :bad_input, message: "{e}" }
+  }
+
+  if is_same {
+    fail Failure { trouble: :bad_input, message: "--csv would overwrite the rig file" }
+  }
+}
+
 fn run(options: Options) -> u8 {
   bench = read_rig(options)
+  protect_rig_file(options)
   settled = bench.settle() catch e {
     fail Failure { trouble: :unsettled, message: "the rig didn't settle: {e.message()}" }
   }
@@ -52,9 +67,16 @@ fn run(options: Options) -> u8 {
     report.settings(bench, bench),
     report.measurements(settled, found),
     report.volumes(settled, found),
+    report.waveforms(settled),
   ]
   io.with_stdout(add => add(sections.join("\n"))) catch e {
     fail Failure { trouble: :output_lost, message: "the report is incomplete: {e}" }
+  }
+
+  if options.csv is some(file) {
+    io.save_or_print(file.path(), add => add(report.samples_csv(settled))) catch e {
+      fail Failure { trouble: :output_lost, message: "{e}" }
+    }
   }
 
   0

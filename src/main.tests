@@ -1,5 +1,5 @@
 // These tests run the real main on a simulated machine.
-import server/scenarios { CommandResult, run_command }
+import server/scenarios { CommandResult, read_file, run_command }
 import ./benches { aortic_file }
 
 // Puts the example in rig.json with these changes, and with fewer samples to keep the tests quick.
@@ -37,11 +37,12 @@ test "the printed phases add up to the whole beat and the net volume" with scena
 
 test "a rig that hasn't settled gives no numbers" with scenarios {
   with_rig([(`"inlet"`, `"max_beats": 3, "inlet"`)], () => {
-    expect run_command("rig.json") == refused(
+    expect run_command("rig.json --csv beat.csv") == refused(
       3,
       "the rig didn't settle: the beats were still changing after 3 of them; "
         + "raise max_beats or samples_per_beat",
     )
+    expect read_file("beat.csv") is none
   })
 }
 
@@ -51,5 +52,27 @@ test "bad input is refused" with scenarios {
     expect run_command("rig.json --set air") == refused(2, "--set air: expected KNOB=POSITION")
     expect run_command("rig.json --set air=99")
       == refused(2, "the knob air has no position 99; it has 1 to 15 in steps of 0.5")
+  })
+}
+
+test "the CSV has each sample once, and its phases give the printed volumes" with scenarios {
+  with_rig([], () => {
+    output = run_command("rig.json --csv beat.csv").stdout
+    file = read_file("beat.csv") else panic("it was saved")
+    rows = file.lines()[1..].map(line => line.split(',').list())
+    expect rows.size == 1000 and rows[999][0] == "857.142857"
+    for phase in ["forward", "closing", "leakage"] {
+      flows = rows.filter(cells => cells[7] == phase).filter_map(cells => cells[5].to_float())
+      expect F64(flows.size) == number(output, phase, 2)
+      expect (flows.sum().abs() * 60.0 / 70.0 / 1000.0).is_near(number(output, phase), 0.0051)
+    }
+  })
+}
+
+test "the CSV never replaces the rig file, and a failure to save it is reported" with scenarios {
+  with_rig([], () => {
+    expect run_command("rig.json --csv ./rig.json")
+      == refused(2, "--csv would overwrite the rig file")
+    expect run_command("rig.json --csv nowhere/beat.csv").exit_code == 4
   })
 }

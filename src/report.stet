@@ -1,7 +1,9 @@
 // The text that the command prints.
+import csv
 import unicode
 import ./knobs { position_text }
 import ./phases { Tally }
+import ./plot { Trace }
 import ./readings { Readings, ml }
 import ./rig { Rig }
 import ./settling { SettledBeat }
@@ -63,6 +65,52 @@ pub fn volumes(settled: SettledBeat, found: Readings) -> Text {
     volume_row("net forward", net, 1.0, step_ms),
   ]
   section("Volumes per beat", unicode.format_table(rows, [:left, :right, :right, :right]))
+}
+
+pub fn waveforms(settled: SettledBeat) -> Text {
+  samples = settled.beat.samples
+  upstream = Trace { mark: '.', values: samples.map(sample => sample.upstream_mmhg) }
+  downstream = Trace { mark: '#', values: samples.map(sample => sample.downstream_mmhg) }
+  flow = Trace { mark: '*', values: samples.map(sample => sample.flow_ml_per_s) }
+  letters = phases.classify(samples).map(phase => Text(phase.letter))
+  footer =
+    plot.strip("phase", letters) + plot.time_axis(60_000.0 / settled.circuit.beats_per_minute)
+  pressures = section(
+    "Pressure in mmHg (. upstream of the valve, # downstream)",
+    plot.chart([upstream, downstream], 20) + footer,
+  )
+  flows = section(
+    "Flow through the valve in mL/s (F forward, C closing, L leakage)",
+    plot.chart([flow], 16) + footer,
+  )
+  "{pressures}\n{flows}"
+}
+
+// Every sample of the beat, as CSV.
+pub fn samples_csv(settled: SettledBeat) -> Text {
+  var writer = csv.Writer.for_programs(',', :lf)
+  writer.write_row([
+    "time_ms", "piston_ml", "upstream_mmhg", "downstream_mmhg", "drop_mmhg", "flow_ml_per_s",
+    "opening", "phase",
+  ])
+  step_ms = settled.circuit.step_seconds() * 1000.0
+  sample_phases = phases.classify(settled.beat.samples)
+  for index, sample in settled.beat.samples {
+    values = [
+      F64(index + 1) * step_ms,
+      sample.piston_ml,
+      sample.upstream_mmhg,
+      sample.downstream_mmhg,
+      sample.drop_mmhg(),
+      sample.flow_ml_per_s,
+      sample.opening,
+    ]
+    for value in values { writer.write_cell(fixed(value, 6)) }
+    writer.write_cell(sample_phases[index].name)
+    writer.end_row()
+  }
+
+  writer.take_text()
 }
 
 // Closing and leakage volumes are quoted as positive numbers, so their `direction` is -1.
