@@ -141,10 +141,8 @@ fn Circuit.sample(self, state: State, piston_ml: F64) -> Sample {
 // Advances by one sample, during which the piston pushes `pushed_ml` into the pump chamber.
 fn Circuit.step(self, edit state: State, edit workspace: Workspace, pushed_ml: F64) {
   seconds = @step_seconds()
-  inlet_drop = state.pressures[0] - state.pressures[1]
-  valve_drop = state.pressures[1] - state.pressures[2]
-  state.inlet_opening = @inlet.move_leaflets(state.inlet_opening, inlet_drop, seconds)
-  state.valve_opening = @valve.move_leaflets(state.valve_opening, valve_drop, seconds)
+  state.inlet_opening = state.move_valve(@inlet, 0, state.inlet_opening, seconds)
+  state.valve_opening = state.move_valve(@valve, 1, state.valve_opening, seconds)
   for i in 1..state.flows.size {
     workspace.supplies[i] = @chamber(i).stored_ml(state.pressures[i])
   }
@@ -164,6 +162,13 @@ fn Circuit.step(self, edit state: State, edit workspace: Workspace, pushed_ml: F
 
   for i, pressure in workspace.pressures { state.pressures[i] = pressure }
   for i, flow in workspace.flows { state.flows[i] = flow }
+}
+
+// Moves the leaflets of the valve that carries `flows[index]`, and returns their new opening.
+fn State.move_valve(edit self, valve: Valve, index: Int, opening: F64, seconds: F64) -> F64 {
+  moved = valve.move_leaflets(opening, @pressures[index] - @pressures[index + 1], seconds)
+  @flows[index] = valve.carried_flow(@flows[index], opening, moved)
+  moved
 }
 
 // One round of Newton's method. Returns true once the guesses have stopped changing.

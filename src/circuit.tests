@@ -1,4 +1,5 @@
 import ./benches { plain_circuit }
+import ./readings
 
 type Size3 = small | medium | large
 
@@ -82,6 +83,14 @@ test "a pull far past a vacuum is cavitation too" {
   rig.pump.wall_ml_per_mmhg = 1e-4
   rig.inlet.closing_ms = 0.1
   var state = rig.at_rest()
-  _ = rig.run_beat(edit state)
   expect rig.run_beat(edit state) fails :cavitation
+}
+
+test "the ringing after a valve shuts dies away" {
+  var rig = Circuit { ..plain_circuit(), samples_per_beat: 8000 }
+  var state = rig.at_rest()
+  for _ in 0..5 { _ = rig.run_beat(edit state) }
+  filling = rig.run_beat(edit state)[5000..7000].map(sample => sample.upstream_mmhg)
+  swings = filling.chunks(500).map(part => readings.highest(part) - readings.lowest(part))
+  expect every i in 1..swings.size { swings[i] < 0.7 * swings[i - 1] }
 }

@@ -62,9 +62,21 @@ pub fn Valve.move_leaflets(self, opening: F64, drop: F64, seconds: F64) -> F64 {
   (opening + per_ms / reference_push_mmhg * seconds * 1000.0).clamp(0.0, 1.0)
 }
 
+// The flow that's left once the leaflets have moved. Closing leaflets cut off part of the moving
+// column, and the rest keeps its speed. Squeezing the same flow through a smaller gap would give
+// the water energy from nowhere, and make the valve flutter by itself.
+pub fn Valve.carried_flow(self, flow: F64, from_opening: F64, to_opening: F64) -> F64 {
+  (from, to) = (@area_cm2(from_opening), @area_cm2(to_opening))
+  if to < from { flow * to / from } else { flow }
+}
+
+fn Valve.area_cm2(self, opening: F64) -> F64 {
+  @leak_area_cm2 + (@open_area_cm2 - @leak_area_cm2) * opening
+}
+
 // The valve is an orifice that loses all of its jet's energy.
 pub fn Valve.flow_line(self, fluid: Fluid, opening: F64, step: FlowStep) -> FlowLine {
-  area = @leak_area_cm2 + (@open_area_cm2 - @leak_area_cm2) * opening
+  area = @area_cm2(opening)
   if area == 0.0 { return FlowLine {} }
   resistance = fluid.density_g_per_ml * step.guess.abs() / (2.0 * area * area * dynes_per_mmhg)
   tangent(step, fluid.inertance(@length_mm, area), resistance * step.guess, 2.0 * resistance)
