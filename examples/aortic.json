@@ -23,5 +23,10 @@
       "name": "resistance", "at": 3, "step": 0.1,
       "calibration": [[0, 0.2], [3, 0.55], [6, 1.2], [8, 2], [10, 3.5]]
     }
+  ],
+  "targets": [
+    { "of": "systolic_mmhg", "value": 120, "tolerance": 2 },
+    { "of": "diastolic_mmhg", "value": 80, "tolerance": 2 },
+    { "of": "output_l_per_min", "value": 5, "tolerance": 0.1 }
   ]
 }

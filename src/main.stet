@@ -6,6 +6,7 @@ import ./knobs { Position }
 import ./readings
 import ./report
 import ./rig { Rig }
+import ./targets
 
 // Simulates a heart valve test rig, and finds the knob positions that meet its targets.
 data Options {
@@ -63,8 +64,10 @@ fn run(options: Options) -> u8 {
   }
 
   found = readings.measure(settled)
+  verdicts = targets.judge(bench.targets(), found)
   sections: List<Text> = [
     report.settings(bench, bench),
+    report.verdicts(verdicts),
     report.measurements(settled, found),
     report.volumes(settled, found),
     report.waveforms(settled),
@@ -79,7 +82,7 @@ fn run(options: Options) -> u8 {
     }
   }
 
-  0
+  if targets.count_missed(verdicts) == 0 { 0 } else { 1 }
 }
 
 fn main() -> u8 {

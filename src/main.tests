@@ -31,7 +31,7 @@ test "the printed phases add up to the whole beat and the net volume" with scena
     expect ["forward", "closing", "leakage"].sum(phase => number(output, phase, 2)) == 1000.0
     net = number(output, "forward") - number(output, "closing") - number(output, "leakage")
     expect number(output, "net forward").is_near(net, 0.021)
-    expect number(output, "cardiac output").is_near(net * 70.0 / 1000.0, 0.01)
+    expect number(output, "cardiac output", 2).is_near(net * 70.0 / 1000.0, 0.01)
   })
 }
 
@@ -74,5 +74,17 @@ test "the CSV never replaces the rig file, and a failure to save it is reported"
     expect run_command("rig.json --csv ./rig.json")
       == refused(2, "--csv would overwrite the rig file")
     expect run_command("rig.json --csv nowhere/beat.csv").exit_code == 4
+  })
+}
+
+test "each target is reported as met or missed, and a miss exits with 1" with scenarios {
+  with_rig([], () => {
+    off = run_command("rig.json --set stroke=82.5 --set air=12 --set resistance=5.3")
+    expect off.exit_code == 1 and off.stdout.contains("Targets: 2 of 3 MISSED")
+    expect row(off.stdout, "systolic pressure").join(" ").ends_with("too low")
+    expect row(off.stdout, "diastolic pressure").join(" ").ends_with("too high")
+    expect row(off.stdout, "cardiac output").last() == "met"
+    on = run_command("rig.json --set stroke=82.5 --set air=7 --set resistance=5.2")
+    expect on.exit_code == 0 and on.stdout.contains("Targets: all met")
   })
 }

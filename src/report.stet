@@ -7,6 +7,7 @@ import ./plot { Trace }
 import ./readings { Readings, ml }
 import ./rig { Rig }
 import ./settling { SettledBeat }
+import ./targets { Verdict }
 
 // `before` is the rig as the technician has it now.
 pub fn settings(before: Rig, after: Rig) -> Text {
@@ -29,24 +30,51 @@ pub fn settings(before: Rig, after: Rig) -> Text {
   section("Settings", unicode.format_table(rows, [:left, :right]))
 }
 
+pub fn verdicts(all: [Verdict]) -> Text {
+  if all.is_empty() { return section("Targets", "The rig has no targets.") }
+  var rows: List<List<Text>> = [["target", "wanted", "+/-", "got"]]
+  for verdict in all {
+    target = verdict.target
+    off = verdict.got - target.value
+    outcome = if verdict.is_met {
+      "met"
+    } else {
+      "MISSED: {off.abs()} too {if off > 0 { "high" } else { "low" }}"
+    }
+
+    rows.push([
+      target.of.label,
+      "{target.value}",
+      "{target.tolerance}",
+      "{verdict.got}",
+      target.of.unit,
+      outcome,
+    ])
+  }
+
+  missed = targets.count_missed(all)
+  title = if missed == 0 { "Targets: all met" } else { "Targets: {missed} of {all.size} MISSED" }
+  section(title, unicode.format_table(rows, [:left, :right, :right, :right]))
+}
+
 pub fn measurements(settled: SettledBeat, found: Readings) -> Text {
   var rows: List<List<Text>> = [
-    ["systolic pressure", fixed(found.systolic_mmhg), "mmHg"],
-    ["diastolic pressure", fixed(found.diastolic_mmhg), "mmHg"],
-    ["mean pressure", fixed(found.mean_mmhg), "mmHg"],
-    ["cardiac output", fixed(found.output_l_per_min), "L/min"],
+    ["systolic pressure", figure(found.systolic_mmhg), "mmHg"],
+    ["diastolic pressure", figure(found.diastolic_mmhg), "mmHg"],
+    ["mean pressure", figure(found.mean_mmhg), "mmHg"],
+    ["cardiac output", figure(found.output_l_per_min), "L/min"],
   ]
   if found.ejection is some(ejection) {
-    rows.push(["mean pressure drop", fixed(ejection.mean_drop_mmhg), "mmHg"])
-    rows.push(["peak pressure drop", fixed(ejection.peak_drop_mmhg), "mmHg"])
-    rows.push(["RMS forward flow", fixed(ejection.rms_ml_per_s), "mL/s"])
-    rows.push(["effective orifice area", fixed(ejection.orifice_cm2), "cm2"])
+    rows.push(["mean pressure drop", figure(ejection.mean_drop_mmhg), "mmHg"])
+    rows.push(["peak pressure drop", figure(ejection.peak_drop_mmhg), "mmHg"])
+    rows.push(["RMS forward flow", fixed(ejection.rms_ml_per_s, 2), "mL/s"])
+    rows.push(["effective orifice area", fixed(ejection.orifice_cm2, 2), "cm2"])
   } else {
     rows.push(["pressure drop", "none", "(no water was pushed through the valve)"])
   }
 
   if readings.regurgitant_percent(found.tallies) is some(percent) {
-    rows.push(["regurgitant fraction", fixed(percent), "%"])
+    rows.push(["regurgitant fraction", fixed(percent, 2), "%"])
   }
 
   title = "Measurements (beat {settled.number}, which agrees with the one before)"
@@ -117,7 +145,7 @@ pub fn samples_csv(settled: SettledBeat) -> Text {
 fn volume_row(name: Str, tally: Tally, direction: F64, step_ms: F64) -> List<Text> {
   [
     name,
-    fixed(direction * ml(tally.volume)),
+    figure(direction * ml(tally.volume)),
     fixed(F64(tally.samples) * step_ms, 1),
     "{tally.samples}",
   ]
@@ -127,7 +155,10 @@ fn section(title: Str, body: Str) -> Text {
   "{title}\n" + body.lines().map(line => "  {line.trim_end()}\n").join("")
 }
 
-// Adding 0 turns a rounded -0 into 0.
-fn fixed(value: F64, places: Int = 2) -> Text { (value.round_to(places) + 0.0).to_fixed(places) }
+// This rounds as a verdict does, so that the two always show the same number.
+fn figure(reading: F64) -> Text { targets.figure(reading).text() }
 
-expect fixed(-0.001) == "0.00"
+// Adding 0 turns a rounded -0 into 0.
+fn fixed(value: F64, places: Int) -> Text { (value.round_to(places) + 0.0).to_fixed(places) }
+
+expect fixed(-0.001, 2) == "0.00"

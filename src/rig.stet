@@ -7,6 +7,7 @@ import ./knobs { Dial, Knob, Position }
 import ./parts { Fluid, NonNegative, Positive, Tube, Valve }
 import ./settling { BeatCount, SettledBeat }
 import ./stroke
+import ./targets { Target, Targets }
 
 // A number, or the name of the knob that sets it.
 type Amount = fixed(json.Number) | knob(Text)
@@ -34,6 +35,7 @@ data RigFile {
   valve: Valve,
   sections: Sections,
   knobs: List<KnobEntry> = [],
+  targets: Targets = [],
   samples_per_beat: SamplesPerBeat = 4000,
   max_beats: BeatCount = 500,
 }
@@ -101,6 +103,8 @@ pub fn Rig.circuit(self) -> Circuit {
     samples_per_beat: @file.samples_per_beat,
   }
 }
+
+pub fn Rig.targets(self) -> [Target] { @file.targets }
 
 pub fn Rig.settle(self) -> SettledBeat { settling.settle(@circuit(), @file.max_beats) }
 

@@ -42,6 +42,8 @@ test "a number that's out of range, or a misspelled name, is named" {
     == `line 10: "sections[0].tube.bore_mm": must be above 0`
   expect refusal(`"leak_area_cm2": 0.01`, `"leak_area_cm2": 2`).contains("less than open_area_cm2")
   expect refusal(`"reservoir_mmhg": 10`, `"reservoir_mmhg": 1e999`).contains("reservoir_mmhg")
+  expect refusal("diastolic_mmhg", "systolic_mmhg").contains("names a quantity twice")
+  expect refusal(`"tolerance": 0.1`, `"tolerance": 0`).contains("must be above 0")
   expect refusal(`"step": 0.1`, `"stpe": 0.1`).contains("stpe")
   expect refusal(`"systole": 0.35`, `"systole": 35`).contains("between 0 and 1")
 }

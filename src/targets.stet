@@ -1,0 +1,72 @@
+// The wanted conditions, and whether a beat meets them.
+import json { Json }
+import ./readings { Readings }
+
+// Targets are judged on readings as they're printed, so a verdict never contradicts its own line.
+pub type Figure = Decimal(2)
+
+type Wanted = Figure where -1_000_000_000 <= it <= 1_000_000_000
+type Tolerance = Wanted where it > 0, "must be above 0"
+
+pub table Quantity | label: Str           | unit: Str {
+  systolic_mmhg    | "systolic pressure"  | "mmHg"
+  diastolic_mmhg   | "diastolic pressure" | "mmHg"
+  mean_mmhg        | "mean pressure"      | "mmHg"
+  output_l_per_min | "cardiac output"     | "L/min"
+  forward_ml       | "forward volume"     | "mL"
+}
+
+pub data Target { of: Quantity, value: Wanted, tolerance: Tolerance }
+
+pub Target is Json
+
+pub type Targets = List<Target>
+  where it.all(target => it.count(other => other.of == target.of) == 1), "names a quantity twice"
+
+pub type Verdict {
+  pub readonly target: Target,
+  pub readonly got: Figure,
+  pub readonly is_met: Bool,
+}
+  claim @is_met == ((@got.units - @target.value.units).abs() <= @target.tolerance.units)
+
+pub fn Quantity.read(self, found: Readings) -> F64 {
+  match self {
+    :systolic_mmhg => found.systolic_mmhg
+    :diastolic_mmhg => found.diastolic_mmhg
+    :mean_mmhg => found.mean_mmhg
+    :output_l_per_min => found.output_l_per_min
+    :forward_ml => readings.ml(found.tallies.forward.volume)
+  }
+}
+
+pub fn figure(reading: F64) -> Figure {
+  Figure.from_float(reading, :half_even) else panic("a sample's pressure and volume are bounded")
+}
+
+// How far a reading is above the target, counted in tolerances.
+pub fn Target.error(self, found: Readings) -> F64 {
+  (@of.read(found) - F64(@value)) / F64(@tolerance)
+}
+
+pub fn judge(targets: [Target], found: Readings) -> List<Verdict> {
+  claim result.size == targets.size
+  claim every i in 0..targets.size {
+    result[i].target == targets[i] and result[i].got == figure(targets[i].of.read(found))
+  }
+
+  var verdicts = List<Verdict>()
+  for target in targets {
+    got = figure(target.of.read(found))
+    is_met = target.value - target.tolerance <= got <= target.value + target.tolerance
+    verdicts.push(Verdict { target, got, is_met })
+  }
+
+  verdicts
+}
+
+pub fn count_missed(verdicts: [Verdict]) -> Int {
+  claim (result == 0) == every verdict in verdicts { verdict.is_met }
+
+  verdicts.count(verdict => not verdict.is_met)
+}
