@@ -7,10 +7,12 @@ import ./readings
 import ./report
 import ./rig { Rig }
 import ./targets
+import ./tuning
 
 // Simulates a heart valve test rig, and finds the knob positions that meet its targets.
 data Options {
   rig_file: cli.File,
+  as_set: Bool,       // measure the rig as it's set, and turn no knobs
   moves: List<Text>,  // put a knob at a position first
   csv: cli.File?,     // save every sample of the measured beat
 }
@@ -57,8 +59,9 @@ fn protect_rig_file(options: Options) {
 }
 
 fn run(options: Options) -> u8 {
-  bench = read_rig(options)
+  start = read_rig(options)
   protect_rig_file(options)
+  bench = if options.as_set { copy start } else { tuning.tune(start) }
   settled = bench.settle() catch e {
     fail Failure { trouble: :unsettled, message: "the rig didn't settle: {e.message()}" }
   }
@@ -66,7 +69,7 @@ fn run(options: Options) -> u8 {
   found = readings.measure(settled)
   verdicts = targets.judge(bench.targets(), found)
   sections: List<Text> = [
-    report.settings(bench, bench),
+    report.settings(start, bench),
     report.verdicts(verdicts),
     report.measurements(settled, found),
     report.volumes(settled, found),

@@ -26,7 +26,7 @@ fn refused(exit_code: u8, message: Str) -> CommandResult {
 
 test "the printed phases add up to the whole beat and the net volume" with scenarios {
   with_rig([], () => {
-    output = run_command("rig.json --set stroke=70").stdout
+    output = run_command("rig.json --as-set --set stroke=70").stdout
     expect row(output, "stroke") == ["70", "70", "mL", "stroke"]
     expect ["forward", "closing", "leakage"].sum(phase => number(output, phase, 2)) == 1000.0
     net = number(output, "forward") - number(output, "closing") - number(output, "leakage")
@@ -37,7 +37,7 @@ test "the printed phases add up to the whole beat and the net volume" with scena
 
 test "a rig that hasn't settled gives no numbers" with scenarios {
   with_rig([(`"inlet"`, `"max_beats": 3, "inlet"`)], () => {
-    expect run_command("rig.json --csv beat.csv") == refused(
+    expect run_command("rig.json --as-set --csv beat.csv") == refused(
       3,
       "the rig didn't settle: the beats were still changing after 3 of them; "
         + "raise max_beats or samples_per_beat",
@@ -57,7 +57,7 @@ test "bad input is refused" with scenarios {
 
 test "the CSV has each sample once, and its phases give the printed volumes" with scenarios {
   with_rig([], () => {
-    output = run_command("rig.json --csv beat.csv").stdout
+    output = run_command("rig.json --as-set --csv beat.csv").stdout
     file = read_file("beat.csv") else panic("it was saved")
     rows = file.lines()[1..].map(line => line.split(',').list())
     expect rows.size == 1000 and rows[999][0] == "857.142857"
@@ -73,18 +73,30 @@ test "the CSV never replaces the rig file, and a failure to save it is reported"
   with_rig([], () => {
     expect run_command("rig.json --csv ./rig.json")
       == refused(2, "--csv would overwrite the rig file")
-    expect run_command("rig.json --csv nowhere/beat.csv").exit_code == 4
+    expect run_command("rig.json --as-set --csv nowhere/beat.csv").exit_code == 4
   })
 }
 
 test "each target is reported as met or missed, and a miss exits with 1" with scenarios {
   with_rig([], () => {
-    off = run_command("rig.json --set stroke=82.5 --set air=12 --set resistance=5.3")
+    off = run_command("rig.json --as-set --set stroke=82.5 --set air=12 --set resistance=5.3")
     expect off.exit_code == 1 and off.stdout.contains("Targets: 2 of 3 MISSED")
     expect row(off.stdout, "systolic pressure").join(" ").ends_with("too low")
     expect row(off.stdout, "diastolic pressure").join(" ").ends_with("too high")
     expect row(off.stdout, "cardiac output").last() == "met"
-    on = run_command("rig.json --set stroke=82.5 --set air=7 --set resistance=5.2")
+    on = run_command("rig.json --as-set --set stroke=82.5 --set air=7 --set resistance=5.2")
     expect on.exit_code == 0 and on.stdout.contains("Targets: all met")
+  })
+}
+
+test "dialing in the suggested settings gives the very same report" with scenarios {
+  set_time_limit(120s)
+  with_rig([], () => {
+    tuned = run_command("rig.json")
+    expect tuned.exit_code == 0 and row(tuned.stdout, "stroke").join(" ").ends_with("turn from 60")
+    moves = ["stroke", "air", "resistance"].map(knob => "--set {knob}={row(tuned.stdout, knob)[0]}")
+    again = run_command("rig.json --as-set {moves.join(" ")}")
+    expect again.exit_code == 0
+    expect again.stdout.cut_text("Targets").1 == tuned.stdout.cut_text("Targets").1
   })
 }

@@ -79,6 +79,28 @@ pub fn Rig.set(edit self, name: Str, position: Position) {
   @knobs[index] = knob_at(@knobs[index].dial, position)
 }
 
+// Whether `after` is `before` with nothing changed but the positions of unlocked knobs.
+pub spec fn is_same_bench(after: Rig, before: Rig) -> Bool {
+  identical(after.file, before.file)
+    and after.knobs.size == before.knobs.size
+    and every i in 0..before.knobs.size { is_same_knob(after.knobs[i], before.knobs[i]) }
+}
+
+spec fn is_same_knob(after: Knob, before: Knob) -> Bool {
+  identical(after.dial, before.dial) and (not before.dial.locked or after.click == before.click)
+}
+
+// Each click has to be within its knob's reach.
+pub fn Rig.with_clicks(self, clicks: [Int]) -> Rig {
+  require clicks.size == @knobs.size
+
+  claim is_same_bench(result, self)
+
+  var turned = @knobs
+  for i, edit knob in turned { knob.turn_to(clicks[i]) }
+  Rig { file: @file, knobs: turned }
+}
+
 // The unit of a knob's value.
 pub fn Rig.unit(self, knob: Knob) -> Text {
   uses = @file.uses()

@@ -1,0 +1,140 @@
+// Searches the knobs' clicks for the setting that best meets the targets. It only proposes: the
+// report comes from running the rig again at the setting that's chosen here.
+import cores
+import ./readings
+import ./rig { Rig }
+import ./steering { Lever, dot }
+import ./targets
+
+const max_descent_rounds = 50
+const probes_per_dial = 100  // Slopes are measured over this part of a dial, or one click.
+const close_enough = 0.01  // a cost at which every error is within a tenth of its tolerance
+const worthwhile_gain = 0.001  // the share of the cost that a round has to save
+const cautions = [0.001, 0.3, 3.0, 30.0, 300.0]  // as multiples of the cost, from bold to timid
+
+// A click for each knob.
+type Setting = List<Int>
+
+// A setting at which the rig settled. Errors are counted in tolerances.
+data Trial { setting: Setting, errors: List<F64>, missed: Int }
+
+// A setting maps to none if the rig didn't settle there.
+type Search { rig: Rig, reaches: List<(Int, Int)>, tried: Map<Setting, Trial?> = Map() }
+
+// Returns the rig with its knobs turned. If it already meets its targets, or settles nowhere, it's
+// returned as it is.
+pub fn tune(start: Rig) -> Rig {
+  claim rig.is_same_bench(result, start)
+
+  var search = Search { rig: start, reaches: start.knobs.map(knob => knob.reach()) }
+  search.run(start.knobs.map(knob => knob.click))
+  best = search.best() else return start
+  start.with_clicks(best.setting)
+}
+
+fn try_setting(start: Rig, setting: Setting) -> Trial? {
+  settled = start.with_clicks(setting).settle() catch _ { return none }
+  found = readings.measure(settled)
+  Trial {
+    setting,
+    errors: start.targets().map(target => target.error(found)),
+    missed: targets.count_missed(targets.judge(start.targets(), found)),
+  }
+}
+
+fn Trial.weighted(self, weights: [F64]) -> List<F64> {
+  List.filled_by(@errors.size, i => @errors[i] * weights[i])
+}
+
+fn Trial.cost(self, weights: [F64]) -> F64 { dot(@weighted(weights), @weighted(weights)) }
+
+fn Search.run(edit self, start: Setting) {
+  [first] = @try_all([start]) else return
+  if first.missed > 0 { _ = @descend(first, List.filled(first.errors.size, 1.0)) }
+}
+
+// The fewest misses, and then the nearest. Of equals, it's the one that was tried first.
+fn Search.best(self) -> Trial? {
+  @tried
+    .filter_map((_, trial) => trial)
+    .min_by(trial => (trial.missed, dot(trial.errors, trial.errors)))
+}
+
+// Returns the trials of those settings that settle.
+fn Search.try_all(edit self, settings: [Setting]) -> List<Trial> {
+  fresh = Set.of(settings.filter(setting => not @tried.has(setting))).keys()
+  start = @rig
+  trials = cores.map(fresh, setting => try_setting(start, setting))
+  for i, setting in fresh { @tried[setting] = trials[i] }
+  settings.filter_map(setting => @tried.get(setting) else panic("it was just tried"))
+}
+
+// Moves downhill in the weighted sum of squared errors, for as long as that pays.
+fn Search.descend(edit self, from: Trial, weights: [F64]) -> Trial {
+  var here = from
+  for _ in 0..max_descent_rounds {
+    cost = here.cost(weights)
+    if cost < close_enough { break }
+    trials = @try_all(@proposals(here, weights))
+    next = trials.min_by(trial => trial.cost(weights)) else break
+    if next.cost(weights) > cost * (1.0 - worthwhile_gain) { break }
+    here = next
+  }
+
+  here
+}
+
+fn Search.proposals(edit self, here: Trial, weights: [F64]) -> List<Setting> {
+  errors = here.weighted(weights)
+  cost = here.cost(weights)
+  levers = @measure_levers(here, weights)
+  var moves = cautions.map(caution => steering.steer(errors, levers, caution * cost))
+
+  // Rounding can hide a better setting along a narrow valley. So force each knob one click each
+  // way, both with the others following and by itself.
+  for index, lever in levers {
+    for click in [-1, 1] {
+      if not (lever.least <= click <= lever.most) { continue }
+      var forced = copy levers
+      forced[index] = Lever { ..lever, least: click, most: click }
+      moves.push(steering.steer(errors, forced, cautions[1] * cost))
+      moves.push(List.filled_by(levers.size, i => if i == index { click } else { 0 }))
+    }
+  }
+
+  moves.map(move => List.filled_by(move.size, i => here.setting[i] + move[i]))
+}
+
+// Measures each knob's slopes from a probe on either side, or from `here` where a probe fails.
+fn Search.measure_levers(edit self, here: Trial, weights: [F64]) -> List<Lever> {
+  probes = List.filled_by(@reaches.size, index => @probes(here.setting, index))
+  _ = @try_all(probes.flat_map(pair => pair))  // This runs them side by side.
+  var levers = List<Lever>()
+  for index, pair in probes {
+    below = @try_all(pair[..1]).first() else here
+    above = @try_all(pair[1..]).first() else here
+    clicks = above.setting[index] - below.setting[index]
+    slopes = List.filled_by(weights.size, i => {
+      if clicks == 0 {
+        0.0
+      } else {
+        weights[i] * (above.errors[i] - below.errors[i]) / F64(clicks)
+      }
+    })
+
+    (low, high) = @reaches[index]
+    click = here.setting[index]
+    levers.push(Lever { slopes, least: low - click, most: high - click, span: high - low })
+  }
+
+  levers
+}
+
+fn Search.probes(self, setting: Setting, index: Int) -> List<Setting> {
+  (low, high) = @reaches[index]
+  distance = max((high - low) / probes_per_dial, 1)
+  var below = setting, above = setting
+  below[index] = max(setting[index] - distance, low)
+  above[index] = min(setting[index] + distance, high)
+  [below, above]
+}
