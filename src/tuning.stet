@@ -1,6 +1,7 @@
 // Searches the knobs' clicks for the setting that best meets the targets. It only proposes: the
 // report comes from running the rig again at the setting that's chosen here.
 import cores
+import random
 import ./readings
 import ./rig { Rig }
 import ./steering { Lever, dot }
@@ -11,6 +12,11 @@ const probes_per_dial = 100  // Slopes are measured over this part of a dial, or
 const close_enough = 0.01  // a cost at which every error is within a tenth of its tolerance
 const worthwhile_gain = 0.001  // the share of the cost that a round has to save
 const cautions = [0.001, 0.3, 3.0, 30.0, 300.0]  // as multiples of the cost, from bold to timid
+const small_panel = 500  // Up to this many settings, a survey tries them all.
+const scattered_settings = 40  // how many it tries on a larger one
+const survey_starts = 3
+const balancing_rounds = 4
+const yielding_errors = [1.0, 0.3, 0.0]  // what a target that's given up may still weigh
 
 // A click for each knob.
 type Setting = List<Int>
@@ -48,16 +54,36 @@ fn Trial.weighted(self, weights: [F64]) -> List<F64> {
 
 fn Trial.cost(self, weights: [F64]) -> F64 { dot(@weighted(weights), @weighted(weights)) }
 
+// Each stage only runs if the ones before it have left a target missed.
 fn Search.run(edit self, start: Setting) {
-  [first] = @try_all([start]) else return
-  if first.missed > 0 { _ = @descend(first, List.filled(first.errors.size, 1.0)) }
+  weights = List.filled(@rig.targets().size, 1.0)
+  for trial in @try_all([start]) {
+    if trial.missed > 0 { _ = @descend(trial, weights) }
+  }
+
+  if weights.is_empty() or @is_done() { return }
+  if @every_setting() is some(settings) {
+    _ = @try_all(settings)
+    return
+  }
+
+  surveyed = @try_all(@scatter()).sorted_by(trial => trial.cost(weights))
+  for trial in surveyed.first_items(survey_starts) {
+    if not @is_done() { _ = @descend(trial, weights) }
+  }
+
+  nearest = @trials().min_by(trial => trial.cost(weights)) else return
+  @balance(nearest, weights)
+  @compromise(nearest)
 }
+
+fn Search.trials(self) -> List<Trial> { @tried.filter_map((_, trial) => trial) }
+
+fn Search.is_done(self) -> Bool { @trials().any(trial => trial.missed == 0) }
 
 // The fewest misses, and then the nearest. Of equals, it's the one that was tried first.
 fn Search.best(self) -> Trial? {
-  @tried
-    .filter_map((_, trial) => trial)
-    .min_by(trial => (trial.missed, dot(trial.errors, trial.errors)))
+  @trials().min_by(trial => (trial.missed, dot(trial.errors, trial.errors)))
 }
 
 // Returns the trials of those settings that settle.
@@ -69,8 +95,65 @@ fn Search.try_all(edit self, settings: [Setting]) -> List<Trial> {
   settings.filter_map(setting => @tried.get(setting) else panic("it was just tried"))
 }
 
+// Returns none if there are too many to try.
+fn Search.every_setting(self) -> List<Setting>? {
+  var settings: List<Setting> = [[]]
+  for (low, high) in @reaches {
+    if high - low + 1 > small_panel / settings.size { return none }
+    settings = settings.flat_map(first => List.filled_by(high - low + 1, i => first + [low + i]))
+  }
+
+  settings
+}
+
+// The seed is fixed, so that a rig file always gives the same answer.
+fn Search.scatter(self) -> List<Setting> {
+  var rng = random.new(1)
+  List.filled_by(
+    scattered_settings,
+    _ => @reaches.map(((low, high)) => low + rng.below(high - low + 1)),
+  )
+}
+
+// The least sum of squares can leave one target just outside its tolerance while the others have
+// room to spare. So this shifts weight onto whichever are furthest off, and descends again.
+fn Search.balance(edit self, from: Trial, take weights: List<F64>) {
+  var here = from
+  for _ in 0..balancing_rounds {
+    if @is_done() { return }
+    for i, edit weight in weights { weight *= here.errors[i].abs().clamp(0.5, 2.0) }
+    here = @descend(here, weights)
+  }
+}
+
+// A target that's out of reach drags the others off too. So this gives up each target in turn,
+// then each pair, and so on, until giving up more couldn't reduce the misses.
+fn Search.compromise(edit self, from: Trial) {
+  for count in 1..from.errors.size {
+    for given_up in choices(from.errors.size, count) {
+      if @trials().any(trial => trial.missed < count) { return }
+      var here = from
+      for yielding in yielding_errors {
+        weights = List.filled_by(from.errors.size, i => {
+          if given_up.has(i) { yielding / max(here.errors[i].abs(), 1.0) } else { 1.0 }
+        })
+
+        here = @descend(here, weights)
+        if here.missed <= count { break }
+      }
+    }
+  }
+}
+
+// Every way to choose `count` of the numbers below `size`.
+fn choices(size: Int, count: Int) -> List<List<Int>> {
+  if count == 0 { return [[]] }
+  if size < count { return [] }
+  choices(size - 1, count) + choices(size - 1, count - 1).map(chosen => chosen + [size - 1])
+}
+
 // Moves downhill in the weighted sum of squared errors, for as long as that pays.
-fn Search.descend(edit self, from: Trial, weights: [F64]) -> Trial {
+fn Search.descend(edit self, take from: Trial, weights: [F64]) -> Trial {
   var here = from
   for _ in 0..max_descent_rounds {
     cost = here.cost(weights)

@@ -33,3 +33,61 @@ test "the other knobs work around a locked one" {
   tuned = tune(start)
   expect tuned.knobs[1].position() == 7 and misses(tuned).is_empty()
 }
+
+test "a target that's out of reach is missed, and doesn't take the others with it" {
+  set_time_limit(120s)
+  tuned = tune(quick_rig([(`"value": 5,`, `"value": 20,`)]))
+  expect misses(tuned) == ["cardiac output"]
+  expect tuned.knobs[0].position() == 130
+}
+
+test "of two targets that contradict each other, one is met" {
+  set_time_limit(120s)
+  expect misses(tune(quick_rig([(`"value": 80,`, `"value": 130,`)]))).size == 1
+}
+
+test "a start that doesn't settle isn't the end" {
+  set_time_limit(120s)
+  start = quick_rig([(`"inlet"`, `"max_beats": 30, "inlet"`)]).with_clicks([100, 28, 100])
+  expect start.settle() fails :still_changing(_)
+  expect misses(tune(start)).is_empty()
+}
+
+test "a rig that settles nowhere is left as it is" {
+  start = quick_rig([(`"inlet"`, `"max_beats": 2, "inlet"`)])
+  expect clicks(tune(start)) == clicks(start)
+}
+
+test "on a small panel, no setting is better than the one chosen" {
+  set_time_limit(120s)
+  start = quick_rig([
+    (`"at": 60, "step": 0.5`, `"at": 30, "step": 25`),
+    (`"step": 0.5`, `"step": 2`),
+    (`"step": 0.1`, `"step": 3`),
+  ])
+  fewest = misses(tune(start)).size
+  for stroke in 0..=4 {
+    for air in 0..=7 {
+      for resistance in 0..=3 {
+        expect misses(start.with_clicks([stroke, air, resistance])).size >= fewest
+      }
+    }
+  }
+}
+
+test "targets that were read off some real setting are met" {
+  set_time_limit(120s)
+  var rng = random.new(each(1, 2, 3, 4, 5, 6, 7, 8))
+  found = readings.measure(
+    quick_rig().with_clicks([rng.below(201), rng.below(29), rng.below(101)]).settle()
+  )
+  start = quick_rig([
+    (`"value": 120,`, "\"value\": {targets.figure(found.systolic_mmhg)},"),
+    (`"value": 80,`, "\"value\": {targets.figure(found.diastolic_mmhg)},"),
+    (`"value": 5,`, "\"value\": {targets.figure(found.output_l_per_min)},"),
+    (`"tolerance": 2`, `"tolerance": 0.3`),
+  ])
+  expect misses(tune(start)).is_empty()
+}
+
+expect choices(3, 2) == [[0, 1], [0, 2], [1, 2]]
