@@ -15,6 +15,7 @@ const cautions = [0.001, 0.3, 3.0, 30.0, 300.0]  // as multiples of the cost, fr
 const small_panel = 500  // Up to this many settings, a survey tries them all.
 const scattered_settings = 40  // how many it tries on a larger one
 const survey_starts = 3
+const hopping_rounds = 4
 const balancing_rounds = 4
 const yielding_errors = [1.0, 0.3, 0.0]  // what a target that's given up may still weigh
 
@@ -72,7 +73,8 @@ fn Search.run(edit self, start: Setting) {
     if not @is_done() { _ = @descend(trial, weights) }
   }
 
-  nearest = @trials().min_by(trial => trial.cost(weights)) else return
+  stuck = @trials().min_by(trial => trial.cost(weights)) else return
+  nearest = @hop(stuck, weights)
   @balance(nearest, weights)
   @compromise(nearest)
 }
@@ -113,6 +115,28 @@ fn Search.scatter(self) -> List<Setting> {
     scattered_settings,
     _ => @reaches.map(((low, high)) => low + rng.below(high - low + 1)),
   )
+}
+
+// One click of a coarse knob can be too large a change for the slopes to predict. So this holds
+// each knob a little to either side, and lets the others descend from there.
+fn Search.hop(edit self, take from: Trial, weights: [F64]) -> Trial {
+  var here = from
+  for _ in 0..hopping_rounds {
+    cost = here.cost(weights)
+    for index in 0..@reaches.size {
+      for probe in @try_all(@probes(here.setting, index)) {
+        if @is_done() { return here }
+        reach = replace(edit @reaches[index], (probe.setting[index], probe.setting[index]))
+        landed = @descend(probe, weights)
+        @reaches[index] = reach
+        if landed.cost(weights) < here.cost(weights) { here = landed }
+      }
+    }
+
+    if here.cost(weights) > cost * (1.0 - worthwhile_gain) { break }
+  }
+
+  here
 }
 
 // The least sum of squares can leave one target just outside its tolerance while the others have

@@ -91,3 +91,10 @@ test "targets that were read off some real setting are met" {
 }
 
 expect choices(3, 2) == [[0, 1], [0, 2], [1, 2]]
+
+const coarse_knob_file: [u8] = embed "../test/coarse_knob.json"
+
+test "a target that needs large clicks of a coarse knob is met" {
+  set_time_limit(120s)
+  expect misses(tune(rig.parse(coarse_knob_file.utf8_lossy()))).is_empty()
+}
