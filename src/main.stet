@@ -2,6 +2,7 @@
 import cli
 import io
 import system
+import ./accuracy
 import ./knobs { Position }
 import ./readings
 import ./report
@@ -68,13 +69,15 @@ fn run(options: Options) -> u8 {
 
   found = readings.measure(settled)
   verdicts = targets.judge(bench.targets(), found)
-  sections: List<Text> = [
+  var sections: List<Text> = [
     report.settings(start, bench),
     report.verdicts(verdicts),
     report.measurements(settled, found),
     report.volumes(settled, found),
     report.waveforms(settled),
   ]
+  doubts = accuracy.doubts(settled, bench.max_beats())
+  if not doubts.is_empty() { sections.insert(0, report.step_warning(doubts)) }
   io.with_stdout(add => add(sections.join("\n"))) catch e {
     fail Failure { trouble: :output_lost, message: "the report is incomplete: {e}" }
   }

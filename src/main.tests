@@ -100,3 +100,9 @@ test "dialing in the suggested settings gives the very same report" with scenari
     expect again.stdout.cut_text("Targets").1 == tuned.stdout.cut_text("Targets").1
   })
 }
+
+test "a warning about the time step comes first" with scenarios {
+  with_rig([(`"closing_ms": 50`, `"closing_ms": 2`)], () => {
+    expect run_command("rig.json --as-set").stdout.starts_with("WARNING: the time step")
+  })
+}

@@ -57,6 +57,10 @@ pub fn verdicts(all: [Verdict]) -> Text {
   section(title, unicode.format_table(rows, [:left, :right, :right, :right]))
 }
 
+pub fn step_warning(doubts: [Text]) -> Text {
+  section("WARNING: the time step may be too long, so raise samples_per_beat", doubts.join("\n"))
+}
+
 pub fn measurements(settled: SettledBeat, found: Readings) -> Text {
   var rows: List<List<Text>> = [
     ["systolic pressure", figure(found.systolic_mmhg), "mmHg"],

@@ -128,6 +128,8 @@ pub fn Rig.circuit(self) -> Circuit {
 
 pub fn Rig.targets(self) -> [Target] { @file.targets }
 
+pub fn Rig.max_beats(self) -> BeatCount { @file.max_beats }
+
 pub fn Rig.settle(self) -> SettledBeat { settling.settle(@circuit(), @file.max_beats) }
 
 fn Rig.chamber(self, chamber: Chamber) -> parts.Chamber {
