@@ -18,3 +18,27 @@
 4. A target is never called met unless the printed settings meet it. One that's out of reach is
    reported as missed.
 5. The simulated rig neither makes nor loses water.
+
+## Other rules
+- A beat runs from the start of one stroke to the start of the next, and every run starts from rest.
+- Two beats agree when each sample's pressures are within 0.01 mmHg, its flow is within 0.1 mL/s,
+  and each chamber ends with the same water, to 1/100,000 of the stroke. The later one is measured.
+- Forward flow is any sample whose water goes forward. Closing runs from the end of forward flow
+  until the leaflets first seat, and the rest is leakage. So a valve that never seats has no leakage.
+- Systolic, diastolic and mean pressure are taken in the first section's chamber. The pressure drop
+  is from the pump chamber to there, with no pressure recovery.
+- The mean and peak drop, the RMS flow and the orifice area cover forward flow with a positive drop.
+- Cardiac output is the net volume times the rate. The regurgitant fraction is closing plus leakage,
+  over forward.
+- Each printed number is rounded by itself, so the volumes may not add up in the last place.
+- If the knobs already meet every target, none is turned. `--set` can move a locked knob.
+- The search passes over settings at which the rig doesn't settle. If it finds none that does, the
+  message is about the starting one.
+- A pressure low enough to boil the water (47 mmHg absolute) counts as not settling.
+- The time step warning comes when a reading moves by over 2% and over 0.05 with half the samples
+  (twice, if there are under 200). It doesn't change the exit code.
+- Positions have up to four decimal places and targets two, and both are within a billion of 0.
+  `samples_per_beat` is from 100 to 1,000,000, and `beats_per_minute` is at most 10,000.
+- A knob's calibration has to rise or fall all the way. A knob has to set something, and may set
+  several parts of one kind.
+- `--csv` replaces its file, but never the rig file.

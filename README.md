@@ -1,4 +1,75 @@
 # valvebench
 
 Simulates a pulsing heart valve test rig, and finds the knob positions that give the wanted
-pressures and flow.
+pressures and flow. It prints the settings, each target as met or missed, the pressure drop, the
+forward, closing and leakage volumes per beat, and the waveforms.
+
+Build it with `stet build`, which writes tmp/main. Then:
+
+    tmp/main examples/aortic.json                          # find the settings
+    tmp/main examples/aortic.json --as-set --set air=7     # measure one setting, turning nothing
+    tmp/main examples/aortic.json --csv tmp/beat.csv       # also save every sample of the beat
+
+The first takes under a second, and begins:
+
+    Settings
+      knob        position  gives
+      stroke            82  82 mL stroke     turn from 60
+      air                7  1400 mL air      turn from 3
+      resistance       5.2  1.027 mmHg s/mL  turn from 3
+
+    Targets: all met
+      target              wanted   +/-     got
+      systolic pressure   120.00  2.00  120.05  mmHg   met
+      diastolic pressure   80.00  2.00   79.53  mmHg   met
+      cardiac output        5.00  0.10    4.99  L/min  met
+
+It exits with 0 if every target is met, 1 if one is missed, 2 for bad input, 3 if the rig doesn't
+settle, and 4 if the CSV can't be saved.
+
+## The rig file
+
+Start from a copy of examples/aortic.json. The water goes round one loop:
+
+    reservoir -> inlet valve -> pump chamber (piston) -> test valve -> sections -> reservoir
+
+| Field | What it holds |
+|-|-|
+| `piston` | `beats_per_minute`, `stroke_ml`\* and `shape`. The shape is `{"systole": 0.35}` for half sine waves that eject for that part of the beat, or points of time and travel, both from 0 to 1, as in `[[0, 0], [0.35, 1], [0.7, 0.3], [1, 0]]`. |
+| `reservoir_mmhg` | The steady pressure that fills the pump. |
+| `inlet`, `valve` | `open_area_cm2`, `leak_area_cm2` (the gap when shut), and `opening_ms` and `closing_ms`, the leaflets' full travel time under a push of 10 mmHg. Twice the push moves them twice as fast. Optional: `cracking_mmhg` (0), the push needed to start opening, and `length_mm` (20). |
+| `pump_chamber` | A chamber: `wall_ml_per_mmhg`, and optionally `air_ml`\*, the trapped air at room pressure. |
+| `sections` | One or more, in order. Each is a `chamber` that drains through a `tube` (`length_mm`, `bore_mm`) and an optional `resistance_mmhg_s_per_ml`\*. |
+| `knobs` | Each has a `name`, the position that it's `at`, and a `calibration` of `[position, value]` pairs. With a `step`, it stops at every step from its first position, and values between pairs are on a straight line. With none, it stops only at the listed positions. `"locked": true` keeps the search off it. |
+| `targets` | Each has `of`, `value` and `tolerance`. `of` is `systolic_mmhg`, `diastolic_mmhg`, `mean_mmhg`, `output_l_per_min` or `forward_ml`. |
+| `fluid` | Optional: `density_g_per_ml` (1) and `viscosity_mpa_s` (1). |
+| `samples_per_beat`, `max_beats` | Optional: the time steps in a beat (4000), and the beats that the rig has to settle in (500). |
+
+\* A number, or the name of the knob that sets it.
+
+The report starts with a warning if its readings change with the time step. Raise
+`samples_per_beat` until that goes away. NOTES.md defines the phases and the measurements.
+
+## How far to trust it
+
+**Proved**
+- Every sample of a beat is counted in exactly one phase, and the three phases' volumes add up
+  exactly to the water that crossed the valve. The forward volume is all of the forward flow, and
+  nothing else.
+- A knob is always at a position that its dial has, and any other position is refused. The search
+  changes nothing but the knobs' positions.
+- A target is marked as met exactly when its reading, rounded to two places, is within its tolerance.
+- A measured beat has all of its samples.
+
+**Checked on every run,** with a proof that the check can't be skipped
+- The measured beat agrees with an earlier one. That it's the one just before is only tested.
+- The search leaves a locked knob where it is.
+
+**Only tested**
+- The physics, against textbook formulas, and that no water is made or lost. It hasn't been
+  compared with a real bench, so treat its settings as a place to start.
+- The pressures, the pressure drop and the printing, including that the printed settings give the
+  printed readings.
+- That the search finds a setting when there is one. If the unlocked knobs have at most 500
+  combinations, it tries them all before it reports a miss. Beyond that, a miss means that it found
+  none. In a trial of 500 random rigs with tight targets that could be met, it missed in 6.
