@@ -25,7 +25,7 @@ The first takes under a second, and begins:
       cardiac output        5.00  0.10    4.99  L/min  met
 
 It exits with 0 if every target is met, 1 if one is missed, 2 for bad input, 3 if the rig doesn't
-settle, and 4 if the CSV can't be saved.
+settle, and 4 if the report or the CSV can't be written.
 
 ## The rig file
 
@@ -68,8 +68,8 @@ The report starts with a warning if its readings change with the time step. Rais
 **Only tested**
 - The physics, against textbook formulas, and that no water is made or lost. It hasn't been
   compared with a real bench, so treat its settings as a place to start.
-- The pressures, the pressure drop and the printing, including that the printed settings give the
-  printed readings.
+- The split between closing and leakage, the readings and the printing, including that the printed
+  settings give the printed readings.
 - That the search finds a setting when there is one. If the unlocked knobs have at most 500
   combinations, it tries them all before it reports a miss. Beyond that, a miss means that it found
   none. In a trial of 500 random rigs with tight targets that could be met, it missed in 6.
