@@ -24,7 +24,8 @@
 - Two beats agree when each sample's pressures are within 0.01 mmHg, its flow is within 0.1 mL/s,
   and each chamber ends with the same water, to 1/100,000 of the stroke. The later one is measured.
 - Forward flow is any sample whose water goes forward. Closing runs from the end of forward flow
-  until the leaflets first seat, and the rest is leakage. So a valve that never seats has no leakage.
+  until the leaflets first seat, even if that's early in the next beat, and the rest is leakage. So a
+  valve that never seats has no leakage, unless it has no forward flow either.
 - Systolic, diastolic and mean pressure are taken in the first section's chamber. The pressure drop
   is from the pump chamber to there, with no pressure recovery.
 - The mean and peak drop, the RMS flow and the orifice area cover forward flow with a positive drop.

@@ -24,9 +24,33 @@ fn next_phase(previous: Phase, sample: Sample) -> Phase {
   }
 }
 
+// What the phases mean, without stepping through the beat. A sample that doesn't flow forward is
+// closing if water has flowed forward since the leaflets were last seated. The beat before was just
+// like this one, so that can have been at the end of it.
+pub spec fn phase_of(samples: [Sample], at: Int) -> Phase {
+  if not (0 <= at < samples.size) { return :leakage }
+  if samples[at].volume > 0 { return :forward }
+  if has_flowed_since_seating(samples + samples[..at + 1]) { :closing } else { :leakage }
+}
+
+spec fn has_flowed_since_seating(history: [Sample]) -> Bool {
+  latest = history.last() else return false
+  latest.volume > 0
+    or (latest.opening > 0.0 and has_flowed_since_seating(history[..history.size - 1]))
+}
+
+// Whether `found` has the number and the water of just the samples that are in this phase.
+pub spec fn is_tally_of(found: Tally, samples: [Sample], phase: Phase) -> Bool {
+  indexes = range_list(0, samples.size)
+  found.samples == indexes.count(i => phase_of(samples, i) == phase)
+    and found.volume
+      == indexes.sum(i => if phase_of(samples, i) == phase { samples[i].volume } else { 0 })
+}
+
 // Returns the phase of each sample.
 pub fn classify(samples: [Sample]) -> List<Phase> {
   claim result.size == samples.size
+  claim every i in 0..samples.size { result[i] == phase_of(samples, i) }
   claim every i in 0..samples.size { (result[i] == :forward) == (samples[i].volume > 0) }
   claim every i in 1..samples.size {
     (result[i] == :closing)
@@ -35,10 +59,18 @@ pub fn classify(samples: [Sample]) -> List<Phase> {
 
   // A settled beat follows one just like it, so it starts in the phase that it ends in.
   var phase = Phase.leakage
-  for sample in samples { phase = next_phase(phase, sample) }
+  for at, sample in samples {
+    invariant (phase != :leakage) == has_flowed_since_seating(samples[..at])
+
+    phase = next_phase(phase, sample)
+  }
 
   var phases = List<Phase>()
-  for sample in samples {
+  for at, sample in samples {
+    invariant (phase != :leakage) == has_flowed_since_seating(samples + samples[..at])
+    invariant phases.size == at
+    invariant every i in 0..at { phases[i] == phase_of(samples, i) }
+
     phase = next_phase(phase, sample)
     phases.push(phase)
   }
@@ -55,6 +87,11 @@ pub fn tally(samples: [Sample]) -> Tallies {
   // Water that flows back never hides in the forward volume, or the other way around.
   claim result.forward.volume == samples.sum(sample => max(sample.volume, 0))
   claim result.closing.volume <= 0 and result.leakage.volume <= 0
+
+  // Each volume comes from the samples of its own phase.
+  claim is_tally_of(result.forward, samples, :forward)
+  claim is_tally_of(result.closing, samples, :closing)
+  claim is_tally_of(result.leakage, samples, :leakage)
 
   phases = classify(samples)
   var tallies = Tallies {}

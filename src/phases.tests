@@ -40,6 +40,17 @@ expect letters([(9, 1.0), (-7, 0.8), (-7, 0.5)]) == "FCC"                       
 expect letters([(0, 0.0), (-1, 0.0)]) == "LL"                                    // It never opens.
 expect letters([]) == ""
 
+test "the first sample carries on from the end of the beat" {
+  expect letters([(-1, 0.5), (9, 1.0)]) == "CF"
+  expect letters([(-1, 0.5), (9, 1.0), (-1, 0.0)]) == "LFL"
+  expect letters([(-1, 0.0), (9, 1.0)]) == "LF"
+  expect letters([(-1, 0.5), (-1, 0.5)]) == "LL"  // With no forward flow, nothing is closing.
+}
+
+test "the least flow is forward, and the least opening isn't seated" {
+  expect letters([(1, 0.0), (0, 1e-9), (0, 0.0)]) == "FCL"
+}
+
 test "the volumes don't depend on where the beat starts" (steps: List<(i8, Bool)>, shift: u8) {
   samples =
     beat(steps.map(((volume, is_open)) => (Picoliters(volume), if is_open { 1.0 } else { 0.0 })))
