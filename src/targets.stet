@@ -30,7 +30,20 @@ pub type Verdict {
 }
   claim @is_met == ((@got.units - @target.value.units).abs() <= @target.tolerance.units)
 
+// What each kind of target is about. It's apart from `Quantity.read`, so that a slip there shows.
+pub spec fn is_reading_of(value: F64, quantity: Quantity, found: Readings) -> Bool {
+  match quantity {
+    :systolic_mmhg => identical(value, found.systolic_mmhg)
+    :diastolic_mmhg => identical(value, found.diastolic_mmhg)
+    :mean_mmhg => identical(value, found.mean_mmhg)
+    :output_l_per_min => identical(value, found.output_l_per_min)
+    :forward_ml => identical(value, F64(found.tallies.forward.volume) / 1e9)
+  }
+}
+
 pub fn Quantity.read(self, found: Readings) -> F64 {
+  claim is_reading_of(result, self, found)
+
   match self {
     :systolic_mmhg => found.systolic_mmhg
     :diastolic_mmhg => found.diastolic_mmhg
@@ -41,6 +54,8 @@ pub fn Quantity.read(self, found: Readings) -> F64 {
 }
 
 pub fn figure(reading: F64) -> Figure {
+  claim Figure.from_float(reading, :half_even) == result
+
   Figure.from_float(reading, :half_even) else panic("a sample's pressure and volume are bounded")
 }
 
@@ -67,6 +82,7 @@ pub fn judge(targets: [Target], found: Readings) -> List<Verdict> {
 
 pub fn count_missed(verdicts: [Verdict]) -> Int {
   claim (result == 0) == every verdict in verdicts { verdict.is_met }
+  claim result + verdicts.count(verdict => verdict.is_met) == verdicts.size
 
   verdicts.count(verdict => not verdict.is_met)
 }
