@@ -17,8 +17,45 @@ pub data Readings {
 // coasts against a negative one, which would make the valve look better than it is.
 pub data Ejection { mean_drop_mmhg: F64, peak_drop_mmhg: F64, rms_ml_per_s: F64, orifice_cm2: F64 }
 
+// The claims use these and none of the code's helpers, so that a slip in a helper shows.
+spec fn is_highest(found: F64, values: [F64]) -> Bool {
+  (any value in values { identical(value, found) }) and not any value in values { value > found }
+}
+
+spec fn is_lowest(found: F64, values: [F64]) -> Bool {
+  (any value in values { identical(value, found) }) and not any value in values { value < found }
+}
+
+spec fn average(values: [F64]) -> F64 { values.sum() / F64(values.size) }
+
+spec fn is_ejection_of(found: Ejection?, samples: [Sample], density_g_per_ml: F64) -> Bool {
+  pushed = samples.filter(sample => {
+    sample.volume > 0 and sample.upstream_mmhg - sample.downstream_mmhg > 0.0
+  })
+
+  ejection = found else return pushed.size == 0
+  drops = pushed.map(sample => sample.upstream_mmhg - sample.downstream_mmhg)
+  rms = average(pushed.map(sample => sample.flow_ml_per_s.powi(2))).sqrt()
+  is_highest(ejection.peak_drop_mmhg, drops)
+    and identical(ejection.mean_drop_mmhg, average(drops))
+    and identical(ejection.rms_ml_per_s, rms)
+    and identical(ejection.orifice_cm2, rms / (51.6 * (average(drops) / density_g_per_ml).sqrt()))
+}
+
 pub fn measure(settled: SettledBeat) -> Readings {
+  spec downstream = settled.beat.samples.map(sample => sample.downstream_mmhg)
+  spec net = settled.beat.samples.sum(sample => sample.volume)
+  claim is_highest(result.systolic_mmhg, downstream)
+  claim is_lowest(result.diastolic_mmhg, downstream)
+  claim identical(result.mean_mmhg, average(downstream))
+  claim identical(
+    result.output_l_per_min,
+    F64(net) / 1e9 * settled.circuit.beats_per_minute / 1000.0,
+  )
   claim result.tallies == phases.tally(settled.beat.samples)
+  claim is_ejection_of(
+    result.ejection, settled.beat.samples, settled.circuit.fluid.density_g_per_ml,
+  )
 
   samples = settled.beat.samples
   pressures = samples.map(sample => sample.downstream_mmhg)
@@ -37,11 +74,21 @@ pub fn ml(picoliters: Int) -> F64 { F64(picoliters) / picoliters_per_ml }
 
 // The share of the forward volume that flows back, or none if there's no forward volume.
 pub fn regurgitant_percent(tallies: Tallies) -> F64? {
+  // What flows back is all of the forward volume that's missing from the net one.
+  spec forward = tallies.forward.volume
+  spec net = forward + tallies.closing.volume + tallies.leakage.volume
+  claim (result is none) == (forward == 0)
+  claim if result is some(percent) {
+    identical(percent, 100.0 * (F64(forward - net) / 1e9) / (F64(forward) / 1e9))
+  }
+
   if tallies.forward.volume == 0 { return none }
   100.0 * ml(-tallies.closing.volume - tallies.leakage.volume) / ml(tallies.forward.volume)
 }
 
 fn measure_ejection(samples: [Sample], density_g_per_ml: F64) -> Ejection? {
+  claim is_ejection_of(result, samples, density_g_per_ml)
+
   pushed = samples.filter(sample => sample.volume > 0 and sample.drop_mmhg() > 0.0)
   if pushed.is_empty() { return none }
   drops = pushed.map(sample => sample.drop_mmhg())
@@ -56,12 +103,20 @@ fn measure_ejection(samples: [Sample], density_g_per_ml: F64) -> Ejection? {
   }
 }
 
-fn mean(values: [F64]) -> F64 { values.sum() / F64(values.size) }
+fn mean(values: [F64]) -> F64 {
+  claim identical(result, average(values))
+
+  values.sum() / F64(values.size)
+}
 
 pub fn highest(values: [F64]) -> F64 {
+  claim is_highest(result, values)
+
   values.max_by(value => value) else panic("there are samples")
 }
 
 pub fn lowest(values: [F64]) -> F64 {
+  claim is_lowest(result, values)
+
   values.min_by(value => value) else panic("there are samples")
 }

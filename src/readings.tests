@@ -1,5 +1,6 @@
 import ./benches { plain_circuit }
 import ./circuit { Circuit }
+import ./phases { Tally }
 
 fn readings_of(rig: Circuit) -> Readings { measure(settling.settle(rig, 200)) }
 
@@ -52,4 +53,45 @@ test "a stuck valve has no pressure drop or regurgitant fraction to report" {
   found = readings_of(rig)
   expect found.ejection is none and regurgitant_percent(found.tallies) is none
   expect found.tallies.leakage.samples == 1000
+}
+
+test "the pressures are the highest, lowest and mean of those just downstream of the valve" {
+  settled = settling.settle(plain_circuit(), 200)
+  pressures = settled.beat.samples.map(sample => sample.downstream_mmhg).sorted()
+  found = measure(settled)
+  expect found.diastolic_mmhg == pressures[0] and found.systolic_mmhg == pressures[999]
+  expect found.mean_mmhg.is_near(pressures.sum() / 1000.0, 1e-9)
+}
+
+fn passing(flow_ml_per_s: Int, drop_mmhg: F64) -> Sample {
+  Sample {
+    piston_ml: 0.0,
+    upstream_mmhg: 100.0 + drop_mmhg,
+    downstream_mmhg: 100.0,
+    flow_ml_per_s: F64(flow_ml_per_s),
+    volume: flow_ml_per_s * 1_000_000,
+    opening: 1.0,
+  }
+}
+
+test "the valve is measured only while water is pushed forward through it" {
+  pushed = [passing(100, 0.5), passing(700, 31.5)]
+  coasting = [passing(300, 0.0), passing(200, -6.0)]
+  not_forward = [passing(0, 50.0), passing(-20, 40.0), passing(-50, -80.0)]
+  expect measure_ejection(not_forward[..] + pushed + coasting, 1.0) == Ejection {
+    mean_drop_mmhg: 16.0,
+    peak_drop_mmhg: 31.5,
+    rms_ml_per_s: 500.0,
+    orifice_cm2: 500.0 / (51.6 * 4.0),
+  }
+
+  expect measure_ejection(not_forward[..] + coasting, 1.0) is none
+}
+
+test "the regurgitant fraction is closing plus leakage, over forward" {
+  expect regurgitant_percent(Tallies {
+    forward: Tally { samples: 1, volume: 80_000_000_000 },
+    closing: Tally { samples: 1, volume: -6_000_000_000 },
+    leakage: Tally { samples: 1, volume: -2_000_000_000 },
+  }) == 10.0
 }
