@@ -17,13 +17,27 @@ pub type SettledBeat {
   pub readonly beat: Beat,
 }
   claim @beat.samples.size == @circuit.samples_per_beat
-  claim beats_agree(@previous, @beat, @circuit.stroke_ml)
+  claim are_alike(@previous, @beat, @circuit.stroke_ml)
 
 pub type Unsettled = still_changing(beats: Int) | broke_down(beat: Int, circuit.Breakdown)
+
+// The rule in NOTES.md. It has its own copy of each limit, so that a slip in the code's shows.
+pub spec fn are_alike(a: Beat, b: Beat, stroke_ml: F64) -> Bool {
+  a.samples.size == b.samples.size
+    and a.stored_ml.size == b.stored_ml.size
+    and (every i, water in a.stored_ml { (water - b.stored_ml[i]).abs() <= 0.00001 * stroke_ml })
+    and every i, sample in a.samples {
+      (sample.upstream_mmhg - b.samples[i].upstream_mmhg).abs() <= 0.01
+        and (sample.downstream_mmhg - b.samples[i].downstream_mmhg).abs() <= 0.01
+        and (sample.flow_ml_per_s - b.samples[i].flow_ml_per_s).abs() <= 0.1
+    }
+}
 
 // The stored water matters as much as the waveforms. A large chamber can go on filling for hundreds
 // of beats, while its pressure barely moves from one to the next.
 pub fn beats_agree(a: Beat, b: Beat, stroke_ml: F64) -> Bool {
+  claim result == are_alike(a, b, stroke_ml)
+
   a.samples.size == b.samples.size
     and a.stored_ml.size == b.stored_ml.size
     and (every i in 0..a.stored_ml.size {

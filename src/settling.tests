@@ -44,6 +44,21 @@ test "a difference in any one sample is a disagreement" {
   expect beats_agree(beat, beat, 80.0) and not beats_agree(beat, other, 80.0)
 }
 
+test "beats agree up to each limit, in either direction, and no further" {
+  beat = settle(Circuit { ..plain_circuit(), samples_per_beat: 100 }, 100).beat
+  share = each(0.999, -0.999, 1.001, -1.001)
+  var other = copy beat
+  match each(0..5) {
+    0 => other.samples[0].upstream_mmhg += share * 0.01
+    1 => other.samples[99].downstream_mmhg += share * 0.01
+    2 => other.samples[50].flow_ml_per_s += share * 0.1
+    3 => other.stored_ml[0] += share * 80.0 / 100_000.0
+    else => other.stored_ml[1] += share * 80.0 / 100_000.0
+  }
+
+  expect beats_agree(beat, other, 80.0) == (share.abs() < 1.0)
+}
+
 test "a breakdown says which beat it was in" {
   var rig = plain_circuit()
   rig.inlet.open_area_cm2 = 0.01
