@@ -1,5 +1,5 @@
 // Runs beats from rest until two in a row agree. Only this module can make a SettledBeat.
-import ./circuit { Circuit, Sample }
+import ./circuit { Circuit, Sample, State }
 
 const agreeing_mmhg = 0.01
 const agreeing_ml_per_s = 0.1
@@ -19,7 +19,41 @@ pub type SettledBeat {
   claim @beat.samples.size == @circuit.samples_per_beat
   claim are_alike(@previous, @beat, @circuit.stroke_ml)
 
+  // The two beats are successive, in one unbroken run from rest.
+  claim nth_beat(@circuit, @number - 1) is some(earlier) and identical(@previous, earlier)
+  claim nth_beat(@circuit, @number) is some(later) and identical(@beat, later)
+
 pub type Unsettled = still_changing(beats: Int) | broke_down(beat: Int, circuit.Breakdown)
+
+// The beats of a run from rest, counted from 1. This is none once the rig has broken down.
+pub spec fn nth_beat(rig: Circuit, number: Int) -> Beat? {
+  if number < 1 { return none }
+  (beat, _) = try one_beat(rig, try state_after(rig, number - 1))
+  beat
+}
+
+// Whether this beat agrees with the one just before it.
+pub spec fn repeats_at(rig: Circuit, number: Int) -> Bool {
+  nth_beat(rig, number - 1) is some(earlier)
+    and nth_beat(rig, number) is some(later)
+    and are_alike(earlier, later, rig.stroke_ml)
+}
+
+spec fn state_after(rig: Circuit, beats: Int) -> State? {
+  // A rig that has broken down doesn't start again.
+  claim result is none or every fewer in 0..beats { state_after(rig, fewer) is not none }
+
+  if beats <= 0 { return rig.at_rest() }
+  (_, end) = try one_beat(rig, try state_after(rig, beats - 1))
+  end
+}
+
+// Only claims use this, since they can't call `run_beat`, which edits its argument.
+fn one_beat(rig: Circuit, start: State) -> (Beat, State)? {
+  var state = copy start
+  samples = rig.run_beat(edit state) catch _ { return none }
+  (Beat { samples, stored_ml: rig.stored_ml(state) }, state)
+}
 
 // The rule in NOTES.md. It has its own copy of each limit, so that a slip in the code's shows.
 pub spec fn are_alike(a: Beat, b: Beat, stroke_ml: F64) -> Bool {
@@ -56,9 +90,30 @@ fn samples_agree(a: Sample, b: Sample) -> Bool {
 pub fn settle(rig: Circuit, max_beats: BeatCount) -> SettledBeat {
   claim if succeeds { identical(result.circuit, rig) }
 
+  // It stops at the first beat that repeats, and only gives up if none does in time.
+  claim if succeeds {
+    result.number <= max_beats and every number in 1..result.number { not repeats_at(rig, number) }
+  }
+
+  claim if fails {
+    every number in 1..=max_beats { not repeats_at(rig, number) }
+  }
+
   var state = rig.at_rest(), previous: Beat? = none
   for number in 1..=max_beats {
-    samples = rig.run_beat(edit state) catch e { fail Unsettled.broke_down(number, e) }
+    invariant state_after(rig, number - 1) is some(start) and identical(state, start)
+    invariant identical(previous, nth_beat(rig, number - 1))
+    invariant every earlier in 1..number { not repeats_at(rig, earlier) }
+
+    samples = rig.run_beat(edit state) catch e {
+      prove state_after(rig, number) is none
+      prove every later in number..=max_beats { nth_beat(rig, later) is none } by {
+        prove state_after(rig, later) is none
+      }
+
+      fail Unsettled.broke_down(number, e)
+    }
+
     beat = Beat { samples, stored_ml: rig.stored_ml(state) }
     if previous is some(earlier) and beats_agree(earlier, beat, rig.stroke_ml) {
       return SettledBeat { circuit: rig, number, previous: earlier, beat }

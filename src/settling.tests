@@ -13,6 +13,21 @@ test "a settled beat is the same as one from much later" {
   expect mean_pressure(rig.run_beat(edit state)).is_near(mean_pressure(settled.beat.samples), 0.005)
 }
 
+test "the measured beat is the first from rest that agrees with the one just before it" {
+  rig = Circuit { ..plain_circuit(), samples_per_beat: 200, stroke_ml: each(70.0, 80.0, 90.0) }
+  settled = settle(rig, 100)
+  var state = rig.at_rest(), beats = List<Beat>()
+  for _ in 0..settled.number {
+    samples = rig.run_beat(edit state)
+    beats.push(Beat { samples, stored_ml: rig.stored_ml(state) })
+  }
+
+  expect beats.last_items(2) == [settled.previous, settled.beat]
+  for i in 1..beats.size {
+    expect beats_agree(beats[i - 1], beats[i], rig.stroke_ml) == (i == beats.size - 1)
+  }
+}
+
 test "a huge chamber that's still filling hasn't settled, though its waveforms agree" {
   var rig = plain_circuit()
   rig.sections[0].chamber.wall_ml_per_mmhg = 1e6
