@@ -7,6 +7,7 @@ import ./knobs { Position }
 import ./readings
 import ./report
 import ./rig { Rig }
+import ./settling { SettledBeat }
 import ./targets
 import ./tuning
 
@@ -59,7 +60,47 @@ fn protect_rig_file(options: Options) {
   }
 }
 
+// Whether this is the beat that the rig settles to, at the settings in the report.
+spec fn is_at_reported_settings(beat: SettledBeat) -> Bool {
+  any report.settings(_, bench) returned _ {
+    bench.settle() returns settled and identical(beat, settled)
+  }
+}
+
 fn run(options: Options) -> u8 {
+  // There's one set of settings, and it's the rig as it was read, with only unlocked knobs turned.
+  claim report.settings.calls.size <= 1
+  claim before report.settings(was, bench) {
+    (any read_rig(_) returned given { identical(was, given) })
+      and rig.is_same_bench(bench, was)
+      and (not options.as_set or identical(bench, was))
+  }
+
+  // Every number and verdict is for those settings.
+  claim before report.verdicts(shown) {
+    any report.settings(_, bench) returned _ {
+      bench.settle() returns settled
+        and identical(shown, targets.judge(bench.targets(), readings.measure(settled)))
+    }
+  }
+
+  claim before report.measurements(beat, shown) {
+    is_at_reported_settings(beat) and identical(shown, readings.measure(beat))
+  }
+
+  claim before report.volumes(beat, shown) {
+    is_at_reported_settings(beat) and identical(shown, readings.measure(beat))
+  }
+
+  claim before report.waveforms(beat) { is_at_reported_settings(beat) }
+  claim before report.samples_csv(beat) { is_at_reported_settings(beat) }
+
+  claim if succeeds {
+    any report.verdicts(shown) returned _ {
+      result == if shown.all(verdict => verdict.is_met) { 0 } else { 1 }
+    }
+  }
+
   start = read_rig(options)
   protect_rig_file(options)
   bench = if options.as_set { copy start } else { tuning.tune(start) }

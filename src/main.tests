@@ -106,3 +106,12 @@ test "a warning about the time step comes first" with scenarios {
     expect run_command("rig.json --as-set").stdout.starts_with("WARNING: the time step")
   })
 }
+
+test "a locked knob is moved by --set, and then the search leaves it there" with scenarios {
+  set_time_limit(120s)
+  with_rig([(`"at": 3, "step": 0.5`, `"at": 3, "locked": true, "step": 0.5`)], () => {
+    tuned = run_command("rig.json --set air=7 --set stroke=80 --set resistance=5")
+    expect tuned.exit_code == 0 and row(tuned.stdout, "air") == ["7", "1400", "mL", "air", "locked"]
+    expect row(tuned.stdout, "stroke").join(" ").ends_with("turn from 80")
+  })
+}

@@ -95,6 +95,7 @@ pub fn Rig.with_clicks(self, clicks: [Int]) -> Rig {
   require clicks.size == @knobs.size
 
   claim is_same_bench(result, self)
+  claim every i in 0..clicks.size { result.knobs[i].click == clicks[i] }
 
   var turned = @knobs
   for i, edit knob in turned { knob.turn_to(clicks[i]) }
@@ -130,7 +131,13 @@ pub fn Rig.targets(self) -> [Target] { @file.targets }
 
 pub fn Rig.max_beats(self) -> BeatCount { @file.max_beats }
 
-pub fn Rig.settle(self) -> SettledBeat { settling.settle(@circuit(), @file.max_beats) }
+pub fn Rig.settle(self) -> SettledBeat {
+  claim if succeeds {
+    identical(result.circuit, @circuit()) and result.number <= @file.max_beats
+  }
+
+  settling.settle(@circuit(), @file.max_beats)
+}
 
 fn Rig.chamber(self, chamber: Chamber) -> parts.Chamber {
   parts.Chamber { air_ml: @value(chamber.air_ml), wall_ml_per_mmhg: chamber.wall_ml_per_mmhg }
