@@ -95,6 +95,12 @@ fn run(options: Options) -> u8 {
   claim before report.waveforms(beat) { is_at_reported_settings(beat) }
   claim before report.samples_csv(beat) { is_at_reported_settings(beat) }
 
+  // The only file that's written is one that was found not to be the rig file.
+  claim never uses files except [files.read, io.save_or_print]
+  claim before io.save_or_print(out, _) {
+    out is some(path) and io.is_same_file(path, options.rig_file.path()) returned false
+  }
+
   claim if succeeds {
     any report.verdicts(shown) returned _ {
       result == if shown.all(verdict => verdict.is_met) { 0 } else { 1 }

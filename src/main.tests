@@ -1,5 +1,5 @@
 // These tests run the real main on a simulated machine.
-import server/scenarios { CommandResult, read_file, run_command }
+import server/scenarios { CommandResult, read_file, run_command, write_file }
 import ./benches { aortic_file }
 
 // Puts the example in rig.json with these changes, and with fewer samples to keep the tests quick.
@@ -74,6 +74,15 @@ test "the CSV never replaces the rig file, and a failure to save it is reported"
     expect run_command("rig.json --csv ./rig.json")
       == refused(2, "--csv would overwrite the rig file")
     expect run_command("rig.json --as-set --csv nowhere/beat.csv").exit_code == 4
+  })
+}
+
+test "the CSV replaces an older one" with scenarios {
+  with_rig([], () => {
+    write_file("beat.csv", "stale\n")
+    _ = run_command("rig.json --as-set --csv beat.csv")
+    file = read_file("beat.csv") else panic("it was saved")
+    expect file.starts_with("time_ms,") and file.lines().size == 1001
   })
 }
 

@@ -28,6 +28,13 @@ expect_exit 1 too_much.json
 expect_line '^Targets: 1 of 3 MISSED'
 expect_line 'cardiac output .* MISSED: .* too low'
 
+# A link is another name for the rig file.
+ln -s rig.json soft.csv
+ln rig.json hard.csv
+expect_exit 2 rig.json --csv soft.csv
+expect_exit 2 rig.json --csv hard.csv
+cmp "$example" rig.json
+
 # The most samples that a beat may have.
 sed 's/"reservoir_mmhg"/"samples_per_beat": 1000000, &/' rig.json > finest.json
 expect_exit 0 finest.json --as-set --set stroke=82 --set air=7 --set resistance=5.2 --csv beat.csv
