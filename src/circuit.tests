@@ -41,6 +41,33 @@ test "no water is made or lost" (first: Piece, second: Piece?, leak: Size3) {
   for i, water in rig.stored_ml(state) { expect water.is_near(expected[i], 1e-6) }
 }
 
+// With both ends sealed, the samples alone say where all of the water is.
+test "the samples account for all that the piston pushes, from one beat to the next" {
+  var rig = Circuit {
+    ..plain_circuit(),
+    beats_per_minute: each(45.0, 130.0),
+    samples_per_beat: each(100, 333),
+    shape: each(plain_circuit().shape, :points([(0.0, 0.0), (0.2, 1.0), (0.9, 0.6), (1.0, 0.0)])),
+  }
+
+  rig.inlet.cracking_mmhg = 1e6
+  rig.sections[0].resistance = 1e15
+  rig.pump.air_ml = 500.0
+  after_valve = rig.sections[0].chamber
+  var state = rig.at_rest(), crossed_ml = 0.0
+  for _ in 0..3 {
+    for sample in rig.run_beat(edit state) {
+      crossed_ml += F64(sample.volume) / 1e9
+      pump_gain = rig.pump.stored_ml(sample.upstream_mmhg) - rig.pump.stored_ml(10.0)
+      section_gain = after_valve.stored_ml(sample.downstream_mmhg) - after_valve.stored_ml(10.0)
+      expect pump_gain.is_near(sample.piston_ml - crossed_ml, 1e-6)
+      expect section_gain.is_near(crossed_ml, 1e-6)
+    }
+
+    expect crossed_ml > 10.0
+  }
+}
+
 test "once the valve has shut, a chamber drains through its resistor as e to the -t/RC" {
   var rig = plain_circuit()
   rig.valve.leak_area_cm2 = 0.0
