@@ -72,4 +72,5 @@ The report starts with a warning if its readings change with the time step. Rais
   settings give the printed readings.
 - That the search finds a setting when there is one. If the unlocked knobs have at most 500
   combinations, it tries them all before it reports a miss. Beyond that, a miss means that it found
-  none. In a trial of 500 random rigs with tight targets that could be met, it missed in 6.
+  none. On 500 random rigs with tight targets that could be met, at 1,000 samples a beat, it misses
+  in 5. `stet run slow/search_trial.stet` repeats that in a few minutes, and fails if it has changed.
