@@ -121,3 +121,42 @@ test "the ringing after a valve shuts dies away" {
   swings = filling.chunks(500).map(part => readings.highest(part) - readings.lowest(part))
   expect every i in 1..swings.size { swings[i] < 0.7 * swings[i - 1] }
 }
+
+test "water boils below 47 mmHg absolute" {
+  var rig = plain_circuit()
+  rig.inlet.cracking_mmhg = 1e6
+  rig.valve.leak_area_cm2 = 0.0
+  var state = rig.at_rest(), workspace = Workspace(state)
+  rig.step(edit state, edit workspace, 0.05 * (47.1 - 770.0))
+  expect (state.pressures[1] + 760.0).is_near(47.1, 1e-6)
+  expect rig.step(edit state, edit workspace, 0.05 * -0.2) fails :cavitation
+}
+
+// This follows from the units alone, so it holds only if every part uses the rig's own fluid and
+// reservoir. Air is left out, since the room's pressure doesn't scale.
+test "twice the density, viscosity and stiffness give the same flows at twice the pressures" {
+  var rig = plain_circuit()
+  rig.sections[0].chamber = Chamber { air_ml: 0.0, wall_ml_per_mmhg: 1.0 }
+  var heavy = Circuit {
+    ..rig,
+    fluid: Fluid { density_g_per_ml: 2.0, viscosity_mpa_s: 2.0 },
+    reservoir_mmhg: 2.0 * rig.reservoir_mmhg,
+    inlet: with_heavier_leaflets(rig.inlet),
+    valve: with_heavier_leaflets(rig.valve),
+  }
+
+  heavy.pump.wall_ml_per_mmhg /= 2.0
+  heavy.sections[0].chamber.wall_ml_per_mmhg /= 2.0
+  heavy.sections[0].resistance *= 2.0
+  var state = rig.at_rest(), heavy_state = heavy.at_rest()
+  doubled = heavy.run_beat(edit heavy_state)
+  for i, sample in rig.run_beat(edit state) {
+    expect doubled[i].flow_ml_per_s.is_near(sample.flow_ml_per_s, 1e-4)
+    expect doubled[i].upstream_mmhg.is_near(2.0 * sample.upstream_mmhg, 1e-4)
+    expect doubled[i].downstream_mmhg.is_near(2.0 * sample.downstream_mmhg, 1e-4)
+  }
+}
+
+fn with_heavier_leaflets(valve: Valve) -> Valve {
+  Valve { ..valve, opening_ms: 2.0 * valve.opening_ms, closing_ms: 2.0 * valve.closing_ms }
+}
