@@ -12,6 +12,11 @@ test "a value is read off the calibration" {
   expect Knob(resistance, 10).value() == 4.2
 }
 
+test "a calibration may fall, and start below 0" {
+  throttle = dial("[[-2, 9], [2, 1]]", "0.5")
+  expect Knob(throttle, -1.5).value() == 8.0 and Knob(throttle, 1).value() == 3.0
+}
+
 test "a knob stops short of a calibration that doesn't end on a step" {
   uneven = dial("[[1, 9], [2, 3]]", "0.3")
   var knob = Knob(uneven, 1)

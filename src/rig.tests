@@ -55,3 +55,70 @@ test "a damaged file is refused, or describes a circuit" (position: u16, new_byt
   rig = parse(bytes.utf8_lossy()) catch _ { return }
   expect rig.circuit().stroke_ml > 0.0
 }
+
+test "each number in the file reaches its own part" {
+  built = parse(aortic_file([
+    (
+      `"reservoir_mmhg": 10`,
+      `"fluid": {"density_g_per_ml": 1.1, "viscosity_mpa_s": 3.5}, "reservoir_mmhg": 12`,
+    ),
+    (`"air_ml": 20, "wall_ml_per_mmhg": 0.02`, `"air_ml": 20, "wall_ml_per_mmhg": 0.03`),
+    (`"closing_ms": 50`, `"closing_ms": 50, "cracking_mmhg": 2, "length_mm": 25`),
+  ])).circuit()
+  expect built == Circuit {
+    fluid: Fluid { density_g_per_ml: 1.1, viscosity_mpa_s: 3.5 },
+    beats_per_minute: 70.0,
+    shape: :sine(stroke.Sine { systole: 0.35 }),
+    stroke_ml: 60.0,
+    reservoir_mmhg: 12.0,
+    inlet: Valve { open_area_cm2: 5.0, leak_area_cm2: 0.0, opening_ms: 10.0, closing_ms: 10.0 },
+    pump: parts.Chamber { air_ml: 20.0, wall_ml_per_mmhg: 0.03 },
+    valve: Valve {
+      open_area_cm2: 1.8,
+      leak_area_cm2: 0.01,
+      opening_ms: 20.0,
+      closing_ms: 50.0,
+      cracking_mmhg: 2.0,
+      length_mm: 25.0,
+    },
+    sections: [
+      circuit.Section {
+        chamber: parts.Chamber { air_ml: 100.0, wall_ml_per_mmhg: 0.05 },
+        tube: Tube { length_mm: 60.0, bore_mm: 30.0 },
+        resistance: 0.04,
+      },
+      circuit.Section {
+        chamber: parts.Chamber { air_ml: 600.0, wall_ml_per_mmhg: 0.02 },
+        tube: Tube { length_mm: 600.0, bore_mm: 25.0 },
+        resistance: 0.55,
+      },
+    ],
+    samples_per_beat: 4000,
+  }
+}
+
+test "what's left out has the default that README.md gives" {
+  rig = parse(aortic_file([
+    (`"air_ml": 20, `, ""),
+    (",\n      \"resistance_mmhg_s_per_ml\": 0.04", ""),
+  ]))
+  built = rig.circuit()
+  expect built.fluid == Fluid { density_g_per_ml: 1.0, viscosity_mpa_s: 1.0 }
+  expect built.valve.cracking_mmhg == 0.0 and built.valve.length_mm == 20.0
+  expect built.pump.air_ml == 0.0 and built.sections[0].resistance == 0.0
+  expect built.samples_per_beat == 4000 and rig.max_beats() == 500
+}
+
+test "each limit is exact, and a number with too many places isn't rounded to fit" {
+  (from, allowed, refused) = each(
+    (`"inlet"`, `"samples_per_beat": 100, "inlet"`, `"samples_per_beat": 99, "inlet"`),
+    (`"inlet"`, `"samples_per_beat": 1000000, "inlet"`, `"samples_per_beat": 1000001, "inlet"`),
+    (`"inlet"`, `"max_beats": 2, "inlet"`, `"max_beats": 1, "inlet"`),
+    (`minute": 70`, `minute": 10000`, `minute": 10000.1`),
+    (`"value": 120`, `"value": 120.01`, `"value": 120.001`),
+    (`"value": 120`, `"value": 1000000000`, `"value": 1000000001`),
+    (`"at": 60`, `"at": 60.0000`, `"at": 60.00001`),
+    ("[130, 130]", "[1000000000, 130]", "[1000000001, 130]"),
+  )
+  expect refusal(from, allowed) == "accepted" and refusal(from, refused) != "accepted"
+}
