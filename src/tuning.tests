@@ -75,6 +75,42 @@ test "on a small panel, no setting is better than the one chosen" {
   }
 }
 
+test "before it gives up on a panel of 500 settings, it has tried each one" {
+  set_time_limit(120s)
+  start = rig.parse(aortic_file([
+    (`"inlet"`, `"samples_per_beat": 100, "max_beats": 2, "inlet"`),  // so that none settles
+    (`"at": 60, "step": 0.5`, `"at": 30, "step": 25`),
+    (`"at": 3, "step": 0.5`, `"at": 1, "step": 1.5`),
+    (`"at": 3, "step": 0.1`, `"at": 0, "step": 1.1`),
+  ]))
+  var search = Search { rig: start, reaches: start.knobs.map(knob => knob.reach()) }
+  expect search.reaches == [(0, 4), (0, 9), (0, 9)]
+  search.run(clicks(start))
+  expect search.tried.size == 500
+}
+
+test "of settings that miss equally many targets, the nearest is chosen" {
+  var search = Search { rig: quick_rig(), reaches: [] }
+  for click, (errors, missed) in [
+    ([1.1, 1.1], 2),
+    ([0.0, 9.0], 1),
+    ([0.5, -3.0], 1),
+    ([4.0, 0.0], 1),
+  ] {
+    search.tried[[click]] = Trial { setting: [click], errors, missed }
+  }
+
+  expect search.best()?.setting == [2]
+}
+
+test "two targets that are out of reach don't take the other two with them" {
+  set_time_limit(120s)
+  tuned = tune(quick_rig([
+    (`"value": 80,`, `"value": 200, "tolerance": 2 }, { "of": "mean_mmhg", "value": 20,`),
+  ]))
+  expect misses(tuned).size == 2
+}
+
 test "targets that were read off some real setting are met" {
   set_time_limit(120s)
   var rng = random.new(each(1, 2, 3, 4, 5, 6, 7, 8))
