@@ -22,7 +22,7 @@ pub fn doubts(settled: SettledBeat, max_beats: BeatCount) -> List<Text> {
   theirs = checked_readings(readings.measure(again))
   var lines = List<Text>()
   for i, (label, value) in checked_readings(readings.measure(settled)) {
-    if (theirs[i].1 - value).abs() > max(allowed_share * value.abs(), allowed_difference) {
+    if has_moved(value, theirs[i].1) {
       lines.push(
         "With {other} samples per beat, the {label} is {targets.figure(theirs[i].1)} and not {targets.figure(value)}."
       )
@@ -30,6 +30,10 @@ pub fn doubts(settled: SettledBeat, max_beats: BeatCount) -> List<Text> {
   }
 
   lines
+}
+
+fn has_moved(reading: F64, other: F64) -> Bool {
+  (other - reading).abs() > max(allowed_share * reading.abs(), allowed_difference)
 }
 
 fn checked_readings(found: Readings) -> List<(Text, F64)> {

@@ -1,4 +1,5 @@
 import ./benches { aortic_file, plain_circuit }
+import ./phases { Tallies, Tally }
 import ./rig
 
 test "the example's time step is short enough" {
@@ -14,4 +15,46 @@ test "a step that's as long as the leaflets' travel is doubted" {
 test "a check that can't be made is a doubt too" {
   expect doubts(settling.settle(plain_circuit(), 500), 2)
     == ["With 500 samples per beat, the rig doesn't settle."]
+}
+
+// A reading has to move by over 2% and over 0.05.
+test has_moved {
+  100.0, 101.99   => false
+  100.0, 102.01   => true
+  100.0, 97.99    => true
+  -100.0, -101.99 => false
+  1.0, 1.049      => false
+  1.0, 1.051      => true
+}
+
+test "each reading is checked under its own name" {
+  found = Readings {
+    systolic_mmhg: 120.0,
+    diastolic_mmhg: 80.0,
+    mean_mmhg: 95.0,
+    output_l_per_min: 5.0,
+    tallies: Tallies {
+      forward: Tally { volume: 75_000_000_000 },
+      closing: Tally { volume: -4_000_000_000 },
+      leakage: Tally { volume: -3_000_000_000 },
+    },
+    ejection: readings.Ejection {
+      mean_drop_mmhg: 15.0,
+      peak_drop_mmhg: 38.0,
+      rms_ml_per_s: 350.0,
+      orifice_cm2: 1.7,
+    },
+  }
+
+  expect checked_readings(found).map(((label, value)) => "{label} {value}") == [
+    "systolic pressure 120",
+    "diastolic pressure 80",
+    "mean pressure 95",
+    "cardiac output 5",
+    "forward volume 75",
+    "closing volume 4",
+    "leakage volume 3",
+    "mean pressure drop 15",
+    "peak pressure drop 38",
+  ]
 }
