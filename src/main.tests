@@ -124,3 +124,55 @@ test "a locked knob is moved by --set, and then the search leaves it there" with
     expect row(tuned.stdout, "stroke").join(" ").ends_with("turn from 80")
   })
 }
+
+test "the report has every section, in order, and a single miss exits with 1" with scenarios {
+  with_rig([(`"value": 5,`, `"value": 20,`)], () => {
+    ran = run_command("rig.json --as-set --set stroke=82.5 --set air=7 --set resistance=5.2")
+    titles = ran.stdout.lines().filter(line => not line.is_empty() and not line.starts_with(" "))
+    expect titles.map(title => Text(title.cut_text(" (").0)) == [
+      "WARNING: the time step may be too long, so raise samples_per_beat",
+      "Settings",
+      "Targets: 1 of 3 MISSED",
+      "Measurements",
+      "Volumes per beat",
+      "Pressure in mmHg",
+      "Flow through the valve in mL/s",
+    ]
+    expect ran.exit_code == 1
+  })
+}
+
+test "a rig that boils its water at every setting gives no numbers" with scenarios {
+  with_rig(
+    [(`"open_area_cm2": 5`, `"open_area_cm2": 0.001`), (`"air_ml": 20`, `"air_ml": 0`)],
+    () => {
+      expect run_command("rig.json") == refused(
+        3,
+        "the rig didn't settle: in beat 1 the pressure fell so low that the water would boil; check "
+          + "the valves and tubing, or raise samples_per_beat if the leaflets are very quick",
+      )
+    },
+  )
+}
+
+test "a rig with no knobs or targets is just measured" with scenarios {
+  example = aortic_file([
+    (`"stroke_ml": "stroke"`, `"stroke_ml": 70`),
+    (`"air_ml": "air"`, `"air_ml": 600`),
+    (`: "resistance"`, ": 1"),
+  ])
+  file = example.cut_text(`"knobs"`).0 + `"samples_per_beat": 1000 }`
+  scenarios.run(main, autostart: false, files: [("rig.json", file)], () => {
+    ran = run_command("rig.json")
+    expect ran.exit_code == 0
+    expect ran.stdout.contains(
+      "Settings\n  The rig has no knobs.\n\nTargets\n  The rig has no targets.\n"
+    )
+  })
+}
+
+test "a knob's name may have an equals sign in it" with scenarios {
+  with_rig([(`"air"`, `"a=b"`)], () => {
+    expect row(run_command("rig.json --as-set --set a=b=7").stdout, "a=b")[0] == "7"
+  })
+}

@@ -18,4 +18,5 @@ test "a strip lines up with the chart" {
   expect time_axis(800.0).size == strip("phase", letters).size
 }
 
+expect time_axis(800.0).words().list() == ["ms", "0", "400", "800"]
 expect [0.0, 1.0, 1.1, 30.0, 501.0].map(round_step) == [0.1, 1.0, 2.0, 50.0, 1000.0]

@@ -23,6 +23,16 @@ mv out first
 expect_exit 0 rig.json
 cmp first out
 
+# README.md shows how this report begins.
+sed -n '/^    Settings$/,/cardiac output/s/^\(    \)\{0,1\}//p' "$(dirname "$0")/../README.md" > shown
+head -n 11 out | diff shown -
+
+if [ -w /dev/full ]; then
+  code=0
+  "$PROGRAM" rig.json --as-set > /dev/full 2> err || code=$?
+  [ "$code" = 4 ] || { echo "a lost report: exit code $code, not 4"; exit 1; }
+fi
+
 sed 's/"value": 5,/"value": 20,/' rig.json > too_much.json
 expect_exit 1 too_much.json
 expect_line '^Targets: 1 of 3 MISSED'
