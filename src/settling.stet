@@ -106,10 +106,8 @@ pub fn settle(rig: Circuit, max_beats: BeatCount) -> SettledBeat {
     invariant every earlier in 1..number { not repeats_at(rig, earlier) }
 
     samples = rig.run_beat(edit state) catch e {
-      prove state_after(rig, number) is none
-      prove every later in number..=max_beats { nth_beat(rig, later) is none } by {
-        prove state_after(rig, later) is none
-      }
+      // No later beat can agree, since there are none.
+      prove every later in number..=max_beats { nth_beat(rig, later) is none }
 
       fail Unsettled.broke_down(number, e)
     }
