@@ -145,7 +145,10 @@ fn Search.balance(edit self, from: Trial, take weights: List<F64>) {
   var here = from
   for _ in 0..balancing_rounds {
     if @is_done() { return }
-    for i, edit weight in weights { weight *= here.errors[i].abs().clamp(0.5, 2.0) }
+
+    // The cost squares each weight. Without the root, this would overshoot and swing back and
+    // forth.
+    for i, edit weight in weights { weight *= here.errors[i].abs().sqrt().clamp(0.5, 2.0) }
     here = @descend(here, weights)
   }
 }

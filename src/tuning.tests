@@ -111,6 +111,30 @@ test "two targets that are out of reach don't take the other two with them" {
   expect misses(tuned).size == 2
 }
 
+test "balancing meets a target that the least sum of squares leaves just outside" {
+  set_time_limit(120s)
+  fine = (`"at": 3, "step": 0.1`, `"at": 5, "step": 0.001`)
+  found = readings.measure(quick_rig([fine]).settle())
+
+  // These are all met as the rig is set, but two of them pull the resistance up against the third.
+  start = quick_rig([
+    fine,
+    (`"value": 120,`, "\"value\": {targets.figure(found.systolic_mmhg + 1.7)},"),
+    (`"value": 80,`, "\"value\": {targets.figure(found.diastolic_mmhg + 1.7)},"),
+    (
+      `"output_l_per_min", "value": 5, "tolerance": 0.1`,
+      "\"mean_mmhg\", \"value\": {targets.figure(found.mean_mmhg - 1.7)}, \"tolerance\": 2",
+    ),
+  ])
+  weights = [1.0, 1.0, 1.0]
+  var search = Search { rig: start, reaches: [(60, 60), (4, 4), (0, 10_000)] }
+  from = search.try_all([[60, 4, 5500]])[0]
+  nearest = search.descend(from, weights)
+  expect nearest.missed == 1 and not search.is_done()
+  search.balance(nearest, weights)
+  expect search.is_done()
+}
+
 test "targets that were read off some real setting are met" {
   set_time_limit(120s)
   var rng = random.new(each(1, 2, 3, 4, 5, 6, 7, 8))
