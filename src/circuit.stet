@@ -76,6 +76,13 @@ pub fn Circuit.at_rest(self) -> State {
 
 // The water in each chamber, starting with the pump's.
 pub fn Circuit.stored_ml(self, state: State) -> List<F64> {
+  // No chamber is left out when two beats are compared.
+  claim result.size == @sections.size + 1
+  claim identical(result[0], @pump.stored_ml(state.pressures[1]))
+  claim every i, section in @sections {
+    identical(result[i + 1], section.chamber.stored_ml(state.pressures[i + 2]))
+  }
+
   List.filled_by(@sections.size + 1, i => @chamber(i + 1).stored_ml(state.pressures[i + 1]))
 }
 

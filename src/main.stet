@@ -95,10 +95,13 @@ fn run(options: Options) -> u8 {
   claim before report.waveforms(beat) { is_at_reported_settings(beat) }
   claim before report.samples_csv(beat) { is_at_reported_settings(beat) }
 
-  // The only file that's written is one that was found not to be the rig file.
+  // The only file that's written is the CSV, once it's been found not to be the rig file.
   claim never uses files except [files.read, io.save_or_print]
   claim before io.save_or_print(out, _) {
-    out is some(path) and io.is_same_file(path, options.rig_file.path()) returned false
+    out is some(path)
+      and options.csv is some(file)
+      and identical(path, file.path())
+      and io.is_same_file(path, options.rig_file.path()) returned false
   }
 
   claim if succeeds {
@@ -139,6 +142,9 @@ fn run(options: Options) -> u8 {
 }
 
 fn main() -> u8 {
+  claim every run(_) returned exit_code { result == exit_code }
+  claim never uses files except [files.read, run]
+
   options = cli.read<Options>("valvebench") catch e { return cli.report(e) }
   run(options) catch e {
     io.report(e.trouble.exit_code, "valvebench: {system.unquoted_line(e.message)}")

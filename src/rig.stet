@@ -136,6 +136,10 @@ pub fn Rig.settle(self) -> SettledBeat {
     identical(result.circuit, @circuit()) and result.number <= @file.max_beats
   }
 
+  claim if fails {
+    every number in 1..=@file.max_beats { not settling.repeats_at(@circuit(), number) }
+  }
+
   settling.settle(@circuit(), @file.max_beats)
 }
 
