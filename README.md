@@ -53,24 +53,38 @@ The report starts with a warning if its readings change with the time step. Rais
 ## How far to trust it
 
 **Proved**
-- Every sample of a beat is counted in exactly one phase, and the three phases' volumes add up
-  exactly to the water that crossed the valve. The forward volume is all of the forward flow, and
-  nothing else.
+
+The proofs start from the rig as it was read, and take the physics as given. They end at the
+values that are handed to the code that prints them.
+- The measured beat has all of its samples, and is the first in a run from rest that agrees with the
+  one just before it, within the limits in NOTES.md. The simulation only gives up if no beat
+  within `max_beats` does.
+- Every sample of a beat, including the first, is in exactly one phase, as NOTES.md defines them.
+  Each volume is the water of its own phase's samples, and the three add up exactly to the water
+  that crossed the valve.
+- The pressures, cardiac output, pressure drops, RMS flow, orifice area and regurgitant fraction
+  each come from the samples or volumes that NOTES.md says. Their claims restate the formulas, so
+  they don't show that a formula is the right one, or how much it rounds.
 - A knob is always at a position that its dial has, and any other position is refused. The search
-  changes nothing but the knobs' positions.
-- A target is marked as met exactly when its reading, rounded to two places, is within its tolerance.
-- A measured beat has all of its samples.
+  changes nothing but the knobs' positions, and `--as-set` changes none.
+- A target is marked as met exactly when the reading of its own quantity, rounded to two places, is
+  within its tolerance.
+- The verdicts, measurements, volumes, waveforms and CSV are all for the settings in the report. A
+  run that gets to its end exits with 0 if every verdict is met, and otherwise with 1.
+- The only file that's written is the CSV, and only after it was found not to be the rig file.
 
 **Checked on every run,** with a proof that the check can't be skipped
-- The measured beat agrees with an earlier one. That it's the one just before is only tested.
 - The search leaves a locked knob where it is.
 
 **Only tested**
 - The physics, against textbook formulas, and that no water is made or lost. It hasn't been
   compared with a real bench, so treat its settings as a place to start.
-- The split between closing and leakage, the readings and the printing, including that the printed
-  settings give the printed readings.
-- That the search finds a setting when there is one. If the unlocked knobs have at most 500
-  combinations, it tries them all before it reports a miss. Beyond that, a miss means that it found
-  none. On 500 random rigs with tight targets that could be met, at 1,000 samples a beat, it misses
-  in 5. `stet run slow/search_trial.stet` repeats that in a few minutes, and fails if it has changed.
+- That the rig file and `--set` are read rightly, and that each number and each knob's value reaches
+  its own part of the rig.
+- The printing: that each number is on its own line or in its own column, and the charts.
+- The time step warning, and exit codes 2, 3 and 4.
+- That the search finds a setting when there is one, and which it chooses when there's none. If the
+  unlocked knobs have at most 500 combinations, it tries them all before it reports a miss. Beyond
+  that, a miss means that it found none. On 500 random rigs with tight targets that could be met, at
+  1,000 samples a beat, it misses in 5. `stet run slow/search_trial.stet` repeats that in a few
+  minutes, and fails if the figure has changed.
