@@ -58,3 +58,18 @@ test "each reading is checked under its own name" {
     "peak pressure drop 38",
   ]
 }
+
+test "an orifice area that moves with the time step is doubted" {
+  var bench = rig.parse(aortic_file([
+    (`"beats_per_minute": 70`, `"beats_per_minute": 120`),
+    (`"open_area_cm2": 1.8`, `"open_area_cm2": 4`),
+    (`"opening_ms": 20`, `"opening_ms": 40`),
+  ]))
+  bench.set("stroke", 30)
+  bench.set("air", 12)
+  bench.set("resistance", 9)
+  expect doubts(bench.settle(), 500) == [
+    "With 2000 samples per beat, the RMS forward flow is 239.80 and not 231.05.",
+    "With 2000 samples per beat, the effective orifice area is 1.51 and not 1.45.",
+  ]
+}
