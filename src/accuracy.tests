@@ -1,5 +1,6 @@
 import ./benches { aortic_file, plain_circuit }
 import ./phases { Tallies, Tally }
+import ./report
 import ./rig
 
 test "the example's time step is short enough" {
@@ -72,4 +73,28 @@ test "an orifice area that moves with the time step is doubted" {
     "With 2000 samples per beat, the RMS forward flow is 239.80 and not 231.05.",
     "With 2000 samples per beat, the effective orifice area is 1.51 and not 1.45.",
   ]
+}
+
+// The label and the first number of each row in a section of the report, after `headings` lines.
+fn printed_rows(section: Str, headings: Int) -> List<(Text, F64)> {
+  section.lines()[headings..].map(line => {
+    words = line.words().list()
+    at = words.find_where(word => word.to_float() is not none) else panic("a row has a number")
+    (words[..at].join(" "), words[at].to_float() else panic("it was just read"))
+  })
+}
+
+// This reads the report, so a reading that's added there later has to be checked too.
+test "every measurement and volume that the report prints is checked" {
+  settled = settling.settle(plain_circuit(), 500)
+  found = readings.measure(settled)
+  volumes = printed_rows(report.volumes(settled, found), 2)
+  printed = printed_rows(report.measurements(settled, found), 1)
+    + volumes.map(((phase, value)) => ("{phase} volume", value))
+  checked = Map.of_pairs(checked_readings(found))
+  unchecked = printed.filter(((label, value)) => {
+    not (checked.get(label) is some(reading) and reading.is_near(value, 0.0051))
+  })
+
+  expect not printed.is_empty() and unchecked.map(row => row.0) == []
 }
