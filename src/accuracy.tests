@@ -1,6 +1,5 @@
 import ./benches { aortic_file, plain_circuit }
 import ./phases { Tallies, Tally }
-import ./report
 import ./rig
 
 test "the example's time step is short enough" {
@@ -35,7 +34,7 @@ test "each reading is checked under its own name" {
     mean_mmhg: 95.0,
     output_l_per_min: 5.0,
     tallies: Tallies {
-      forward: Tally { volume: 75_000_000_000 },
+      forward: Tally { volume: 70_000_000_000 },
       closing: Tally { volume: -4_000_000_000 },
       leakage: Tally { volume: -3_000_000_000 },
     },
@@ -52,11 +51,15 @@ test "each reading is checked under its own name" {
     "diastolic pressure 80",
     "mean pressure 95",
     "cardiac output 5",
-    "forward volume 75",
+    "forward volume 70",
     "closing volume 4",
     "leakage volume 3",
+    "net forward volume 63",
     "mean pressure drop 15",
     "peak pressure drop 38",
+    "RMS forward flow 350",
+    "effective orifice area 1.7",
+    "regurgitant fraction 10",
   ]
 }
 

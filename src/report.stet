@@ -163,6 +163,6 @@ fn section(title: Str, body: Str) -> Text {
 fn figure(reading: F64) -> Text { targets.figure(reading).text() }
 
 // Adding 0 turns a rounded -0 into 0.
-fn fixed(value: F64, places: Int) -> Text { (value.round_to(places) + 0.0).to_fixed(places) }
+pub fn fixed(value: F64, places: Int) -> Text { (value.round_to(places) + 0.0).to_fixed(places) }
 
 expect fixed(-0.001, 2) == "0.00"
