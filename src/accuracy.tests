@@ -101,3 +101,16 @@ test "every measurement and volume that the report prints is checked" {
 
   expect not printed.is_empty() and unchecked.map(row => row.0) == []
 }
+
+test "ringing that both this step and a longer one damp out is doubted" {
+  var bench = rig.parse(aortic_file([
+    (`"air_ml": 100, "wall_ml_per_mmhg": 0.05`, `"air_ml": 20, "wall_ml_per_mmhg": 0.005`),
+    (`"resistance_mmhg_s_per_ml": 0.04`, `"resistance_mmhg_s_per_ml": 0`),
+  ]))
+  bench.set("stroke", 82)
+  bench.set("air", 7.5)
+  bench.set("resistance", 5.6)
+  expect doubts(bench.settle(), 500).any(line => {
+    line.contains("the diastolic pressure is") and line.ends_with("and not 80.26.")
+  })
+}
