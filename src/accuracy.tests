@@ -114,3 +114,21 @@ test "ringing that both this step and a longer one damp out is doubted" {
     line.contains("the diastolic pressure is") and line.ends_with("and not 80.26.")
   })
 }
+
+// This doesn't depend on how the check is made. The rigs run from well damped to ringing.
+test "readings that aren't doubted are near those from a far shorter step" {
+  set_time_limit(120s)
+  var built = rig.parse(aortic_file()).with_clicks([104, 12, 52]).circuit()
+  built.beats_per_minute = each(70.0, 120.0)
+  built.pump.air_ml = each(20.0, 100.0)
+  built.sections[0].chamber.air_ml = each(0.0, 20.0, 200.0)
+  built.sections[0].chamber.wall_ml_per_mmhg = 0.005
+  built.sections[0].resistance = each(0.0, 0.04)
+  settled = settling.settle(built, 100)
+  if not doubts(settled, 100).is_empty() { return }
+  fine = settling.settle(Circuit { ..built, samples_per_beat: 128_000 }, 100)
+  right = checked_readings(readings.measure(fine))
+  for i, (_, value) in checked_readings(readings.measure(settled)) {
+    expect value.is_near(right[i].1, max(0.03 * value.abs(), 0.1))
+  }
+}
