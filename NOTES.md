@@ -36,8 +36,9 @@
 - The search passes over settings at which the rig doesn't settle. If it finds none that does, the
   message is about the starting one.
 - A pressure low enough to boil the water (47 mmHg absolute) counts as not settling.
-- The time step warning comes when a reading moves by over 2% and over 0.05 with half the samples
-  (twice, if there are under 200). It doesn't change the exit code.
+- The time step warning comes when a measurement or a volume moves by over 2% and over 0.05, or the
+  rig doesn't settle, with half the samples (twice, if there are under 200) or with eight times as
+  many (up to 1,000,000). The phases' times aren't checked. It doesn't change the exit code.
 - Positions have up to four decimal places and targets two, and both are within a billion of 0.
   `samples_per_beat` is from 100 to 1,000,000, and `beats_per_minute` is at most 10,000.
 - A knob's calibration has to rise or fall all the way. A knob has to set something, and may set

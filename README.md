@@ -10,7 +10,7 @@ Build it with `stet build`, which writes tmp/main. Then:
     tmp/main examples/aortic.json --as-set --set air=7     # measure one setting, turning nothing
     tmp/main examples/aortic.json --csv tmp/beat.csv       # also save every sample of the beat
 
-The first takes under a second, and begins:
+The first takes about a second, and begins:
 
     Settings
       knob        position  gives
@@ -47,8 +47,10 @@ Start from a copy of examples/aortic.json. The water goes round one loop:
 
 \* A number, or the name of the knob that sets it.
 
-The report starts with a warning if its readings change with the time step. Raise
-`samples_per_beat` until that goes away. NOTES.md defines the phases and the measurements.
+The report starts with a warning if a reading moves by over 2% with a longer or a much shorter time
+step. Raise `samples_per_beat` until that goes away. Even with no warning, a reading can be off by a
+few percent, so check a close verdict with more samples. NOTES.md defines the phases and the
+measurements.
 
 ## How far to trust it
 

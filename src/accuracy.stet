@@ -1,5 +1,5 @@
-// Checks that the time step was short enough, by running the rig again with a different one.
-import ./circuit { Circuit }
+// Checks that the time step was short enough, by running the rig again with different ones.
+import ./circuit { Circuit, SamplesPerBeat, max_samples_per_beat }
 import ./readings { Readings, ml }
 import ./report { fixed }
 import ./settling { BeatCount, SettledBeat }
@@ -7,12 +7,28 @@ import ./targets { Quantity }
 
 const allowed_share = 0.02
 const allowed_difference = 0.05  // in the reading's own unit, for readings near 0
+const fine_factor = 8
 
-// Returns a line for each reading that depends on the time step. The solver's error is in
-// proportion to its step, so what changes when the step doubles is about the size of that error.
+// Returns a line for each reading that depends on the time step, from the first other step that
+// moves any.
 pub fn doubts(settled: SettledBeat, max_beats: BeatCount) -> List<Text> {
-  used = settled.circuit.samples_per_beat
-  other = circuit.SamplesPerBeat.of(used / 2) else (used * 2)
+  for other in other_sample_counts(settled.circuit.samples_per_beat) {
+    lines = differences(settled, other, max_beats)
+    if not lines.is_empty() { return lines }
+  }
+
+  []
+}
+
+// Half the samples is a quick check, and mostly shows about how large the solver's error is. But
+// ringing that one step damps out is just as absent at a longer one, so a much shorter one follows.
+fn other_sample_counts(used: SamplesPerBeat) -> List<SamplesPerBeat> {
+  quick = SamplesPerBeat.of(used / 2) else (used * 2)
+  fine = min(used * fine_factor, max_samples_per_beat)
+  if fine == used { [quick] } else { [quick, fine] }
+}
+
+fn differences(settled: SettledBeat, other: SamplesPerBeat, max_beats: BeatCount) -> List<Text> {
   again = settling.settle(
     Circuit { ..settled.circuit, samples_per_beat: other },
     max_beats,

@@ -2,8 +2,14 @@ import ./benches { aortic_file, plain_circuit }
 import ./phases { Tallies, Tally }
 import ./rig
 
-test "the example's time step is short enough" {
-  expect doubts(rig.parse(aortic_file()).settle(), 500).is_empty()
+test "the example's time step is short enough once it's tuned, and only just too long before" {
+  var bench = rig.parse(aortic_file())
+  expect doubts(bench.settle(), 500)
+    == ["With 32000 samples per beat, the peak pressure drop is 25.72 and not 25.15."]
+  bench.set("stroke", 82)
+  bench.set("air", 7)
+  bench.set("resistance", 5.2)
+  expect doubts(bench.settle(), 500).is_empty()
 }
 
 test "a step that's as long as the leaflets' travel is doubted" {
@@ -15,6 +21,15 @@ test "a step that's as long as the leaflets' travel is doubted" {
 test "a check that can't be made is a doubt too" {
   expect doubts(settling.settle(plain_circuit(), 500), 2)
     == ["With 500 samples per beat, the rig doesn't settle."]
+}
+
+test other_sample_counts {
+  100       => [200, 800]
+  199       => [398, 1592]
+  200       => [100, 1600]
+  4000      => [2000, 32_000]
+  200_000   => [100_000, 1_000_000]
+  1_000_000 => [500_000]
 }
 
 // A reading has to move by over 2% and over 0.05.

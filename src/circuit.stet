@@ -8,6 +8,7 @@ import ./parts { Chamber, FlowLine, FlowStep, Fluid, Tube, Valve, atmosphere_mmh
 import ./stroke
 
 pub const picoliters_per_ml = 1e9
+pub const max_samples_per_beat = 1_000_000
 
 const max_pressure_mmhg = 1e9  // No real rig comes near this or a liter in one sample.
 const max_sample_picoliters = 1_000_000_000_000
@@ -15,7 +16,7 @@ const vapor_mmhg = 47.0 - atmosphere_mmhg  // Water at body temperature boils be
 const max_newton_rounds = 100
 const newton_tolerance = 1e-7
 
-pub type SamplesPerBeat = Int where 100 <= it <= 1_000_000
+pub type SamplesPerBeat = Int where 100 <= it <= max_samples_per_beat
 pub type Picoliters = Int where -max_sample_picoliters <= it <= max_sample_picoliters
 
 // A rig with every knob replaced by its value.
