@@ -158,3 +158,13 @@ test "a target that needs large clicks of a coarse knob is met" {
   set_time_limit(120s)
   expect misses(tune(rig.parse(coarse_knob_file.utf8_lossy()))).is_empty()
 }
+
+// In each of these, turning the named knob toward the answer makes things worse at first.
+const far_plug_file: [u8] = embed "../test/far_plug.json"
+const far_air_file: [u8] = embed "../test/far_air.json"
+
+test "targets that are only met far along one knob's dial are met" {
+  set_time_limit(120s)
+  file = each(far_plug_file.utf8_lossy(), far_air_file.utf8_lossy())
+  expect misses(tune(rig.parse(file))) == []
+}
