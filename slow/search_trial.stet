@@ -13,9 +13,9 @@ import /src/rig { Rig }
 import /src/targets { Quantity }
 import /src/tuning
 
-const rig_count = 500
+const rig_count = 2000
 const seed = 1
-const misses_in_readme = 5
+const misses_in_readme = 1
 
 // Tunes random rigs whose targets can be met, and counts the misses.
 data Options {
