@@ -87,6 +87,6 @@ values that are handed to the code that prints them.
 - The time step warning, and exit codes 2, 3 and 4.
 - That the search finds a setting when there is one, and which it chooses when there's none. If the
   unlocked knobs have at most 500 combinations, it tries them all before it reports a miss. Beyond
-  that, a miss means that it found none. On 500 random rigs with tight targets that could be met, at
-  1,000 samples a beat, it misses in 5. `stet run slow/search_trial.stet` repeats that in a few
-  minutes, and fails if the figure has changed.
+  that, a miss means that it found none. On 2,000 random rigs with tight targets that could be met,
+  at 1,000 samples a beat, it misses in 1. `stet run slow/search_trial.stet` repeats that in about
+  seven minutes, and fails if the figure has changed.

@@ -17,6 +17,7 @@ const scattered_settings = 40  // how many it tries on a larger one
 const survey_starts = 3
 const hopping_rounds = 4
 const balancing_rounds = 4
+const sweep_gaps = 4                     // A sweep divides each dial into this many parts.
 const yielding_errors = [1.0, 0.3, 0.0]  // what a target that's given up may still weigh
 
 // A click for each knob.
@@ -76,6 +77,7 @@ fn Search.run(edit self, start: Setting) {
   stuck = @trials().min_by(trial => trial.cost(weights)) else return
   nearest = @hop(stuck, weights)
   @balance(nearest, weights)
+  @sweep(nearest, weights)
   @compromise(nearest)
 }
 
@@ -126,9 +128,7 @@ fn Search.hop(edit self, take from: Trial, weights: [F64]) -> Trial {
     for index in 0..@reaches.size {
       for probe in @try_all(@probes(here.setting, index)) {
         if @is_done() { return here }
-        reach = replace(edit @reaches[index], (probe.setting[index], probe.setting[index]))
-        landed = @descend(probe, weights)
-        @reaches[index] = reach
+        landed = @descend_holding(probe, index, weights)
         if landed.cost(weights) < here.cost(weights) { here = landed }
       }
     }
@@ -151,6 +151,35 @@ fn Search.balance(edit self, from: Trial, take weights: List<F64>) {
     for i, edit weight in weights { weight *= here.errors[i].abs().sqrt().clamp(0.5, 2.0) }
     here = @descend(here, weights)
   }
+}
+
+// The answer can be far along one dial, past settings that are worse than `from`. So this holds
+// each knob at stops from one end to the other while the rest descend, and goes on from the best
+// few.
+fn Search.sweep(edit self, from: Trial, weights: [F64]) {
+  var landings = List<Trial>()
+  for index in 0..@reaches.size {
+    for stop in @stops(from.setting, index) {
+      if @is_done() { return }
+      for trial in @try_all([stop]) { landings.push(@descend_holding(trial, index, weights)) }
+    }
+  }
+
+  for landed in landings.sorted_by(trial => trial.cost(weights)).first_items(survey_starts) {
+    if not @is_done() { @balance(@descend(landed, weights), weights) }
+  }
+}
+
+// The setting with one knob at evenly spaced clicks. There are none if that knob can't turn.
+fn Search.stops(self, setting: Setting, index: Int) -> List<Setting> {
+  (low, high) = @reaches[index]
+  gaps = min(high - low, sweep_gaps)
+  if gaps == 0 { return [] }
+  List.filled_by(gaps + 1, stop => {
+    var moved = setting
+    moved[index] = low + (high - low) * stop / gaps
+    moved
+  })
 }
 
 // A target that's out of reach drags the others off too. So this gives up each target in turn,
@@ -192,6 +221,14 @@ fn Search.descend(edit self, take from: Trial, weights: [F64]) -> Trial {
   }
 
   here
+}
+
+// Descends without turning the knob at `index`.
+fn Search.descend_holding(edit self, from: Trial, index: Int, weights: [F64]) -> Trial {
+  reach = replace(edit @reaches[index], (from.setting[index], from.setting[index]))
+  landed = @descend(from, weights)
+  @reaches[index] = reach
+  landed
 }
 
 fn Search.proposals(edit self, here: Trial, weights: [F64]) -> List<Setting> {

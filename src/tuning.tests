@@ -168,3 +168,10 @@ test "targets that are only met far along one knob's dial are met" {
   file = each(far_plug_file.utf8_lossy(), far_air_file.utf8_lossy())
   expect misses(tune(rig.parse(file))) == []
 }
+
+test "a sweep reaches both ends of a dial, each click of a coarse one, and none of a locked one" {
+  search = Search { rig: quick_rig(), reaches: [(0, 200), (0, 2), (7, 7)] }
+  expect search.stops([9, 1, 7], 0).map(setting => setting[0]) == [0, 50, 100, 150, 200]
+  expect search.stops([9, 1, 7], 1) == [[9, 0, 7], [9, 1, 7], [9, 2, 7]]
+  expect search.stops([9, 1, 7], 2).is_empty()
+}
