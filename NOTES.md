@@ -3,8 +3,19 @@
 ## Open questions
 - **Which valve is under test?** SPEC.md doesn't say. It's taken to be the one that the piston
   ejects through (the aortic or pulmonary position). The inlet valve is simulated but not measured.
-- **What should be suggested when the targets can't all be met?** The settings that miss the fewest
-  targets, and among those the nearest. So two targets aren't both missed a little to share the blame.
+- **What should be suggested when the targets can't all be met?** Of the settings that were tried,
+  those that miss the fewest targets, and among those the nearest. So two targets aren't both missed
+  a little to share the blame.
+- **Should the report say when a miss isn't certain?** With over 500 combinations, the search doesn't
+  try them all. It can miss targets that could be met, or give up two where one would do, and the
+  report reads the same as for targets that are out of reach.
+- **Should a valve that never seats be flagged?** All of its backflow counts as closing, so it shows
+  a leakage of 0.00 mL, as a perfect seal does. The example does that with `--as-set` and a
+  `closing_ms` of 400. The only sign is that the leakage phase has 0 samples.
+- **Does `--set` mean that the knob has already been turned?** It's taken to. So "turn from" starts
+  at the `--set` position, and not at the one in the rig file.
+- **Should a drawn stroke that's finer than the time step be refused?** It's accepted, since no piston
+  moves that fast. A spike narrower than an eighth of a sample can be stepped over with no warning.
 - **How does the air behave?** It follows Boyle's law at sea level. Air that has no time to cool is
   up to 1.4 times stiffer, which the owner may want as a setting.
 

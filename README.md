@@ -60,7 +60,8 @@ The proofs start from the rig as it was read, and take the physics as given. The
 values that are handed to the code that prints them.
 - The measured beat has all of its samples, and is the first in a run from rest that agrees with the
   one just before it, within the limits in NOTES.md. The simulation only gives up if no beat
-  within `max_beats` does.
+  within `max_beats` does, or if the water boils or a step can't be solved first. When those two
+  happen is only tested.
 - Every sample of a beat, including the first, is in exactly one phase, as NOTES.md defines them.
   Each volume is the water of its own phase's samples, and the three add up exactly to the water
   that crossed the valve.
