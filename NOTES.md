@@ -1,23 +1,12 @@
 # Notes
 
 ## Open questions
-- **Which valve is under test?** SPEC.md doesn't say. It's taken to be the one that the piston
-  ejects through (the aortic or pulmonary position). The inlet valve is simulated but not measured.
-- **What should be suggested when the targets can't all be met?** Of the settings that were tried,
-  those that miss the fewest targets, and among those the nearest. So two targets aren't both missed
-  a little to share the blame.
 - **Should the report say when a miss isn't certain?** With over 500 combinations, the search doesn't
   try them all. It can miss targets that could be met, or give up two where one would do, and the
   report reads the same as for targets that are out of reach.
 - **Should a valve that never seats be flagged?** All of its backflow counts as closing, so it shows
   a leakage of 0.00 mL, as a perfect seal does. The example does that with `--as-set` and a
   `closing_ms` of 400. The only sign is that the leakage phase has 0 samples.
-- **Does `--set` mean that the knob has already been turned?** It's taken to. So "turn from" starts
-  at the `--set` position, and not at the one in the rig file.
-- **Should a drawn stroke that's finer than the time step be refused?** It's accepted, since no piston
-  moves that fast. A spike narrower than an eighth of a sample can be stepped over with no warning.
-- **How does the air behave?** It follows Boyle's law at sea level. Air that has no time to cool is
-  up to 1.4 times stiffer, which the owner may want as a setting.
 
 ## Rules that must always hold
 1. My measurements come from one whole beat, and only after the rig has settled. If it doesn't
@@ -31,6 +20,9 @@
 5. The simulated rig neither makes nor loses water.
 
 ## Other rules
+- The valve under test is the one that the piston ejects through (the aortic or pulmonary position).
+  The inlet valve is simulated but not measured.
+- Air follows Boyle's law at sea level.
 - A beat runs from the start of one stroke to the start of the next, and every run starts from rest.
 - Two beats agree when each sample's pressures are within 0.01 mmHg, its flow is within 0.1 mL/s,
   and each chamber ends with the same water, to 1/100,000 of the stroke. The later one is measured.
@@ -44,6 +36,9 @@
   over forward.
 - Each printed number is rounded by itself, so the volumes may not add up in the last place.
 - If the knobs already meet every target, none is turned. `--set` can move a locked knob.
+- Of the settings that were tried, the one with the fewest misses wins, and then the nearest. So two
+  targets aren't both missed a little to share the blame.
+- `--set` says where a knob is now, so "turn from" starts there.
 - The search passes over settings at which the rig doesn't settle. If it finds none that does, the
   message is about the starting one.
 - A pressure low enough to boil the water (47 mmHg absolute) counts as not settling.
@@ -52,6 +47,7 @@
   many (up to 1,000,000). The phases' times aren't checked. It doesn't change the exit code.
 - Positions have up to four decimal places and targets two, and both are within a billion of 0.
   `samples_per_beat` is from 100 to 1,000,000, and `beats_per_minute` is at most 10,000.
+- A drawn stroke that's finer than the time step is accepted.
 - A knob's calibration has to rise or fall all the way. A knob has to set something, and may set
   several parts of one kind.
 - `--csv` replaces its file, but never the rig file.

@@ -24,6 +24,8 @@ The first takes about a second, and begins:
       diastolic pressure   80.00  2.00   79.53  mmHg   met
       cardiac output        5.00  0.10    4.99  L/min  met
 
+`--set` says where a knob is now, so "turn from" starts there, and not at the rig file's position.
+
 It exits with 0 if every target is met, 1 if one is missed, 2 for bad input, 3 if the rig doesn't
 settle, and 4 if the report or the CSV can't be written.
 
@@ -51,6 +53,10 @@ The report starts with a warning if a reading moves by over 2% with a longer or 
 step. Raise `samples_per_beat` until that goes away. Even with no warning, a reading can be off by a
 few percent, so check a close verdict with more samples. NOTES.md defines the phases and the
 measurements.
+
+A drawn stroke may be finer than the time step, but the piston's travel is only read once a sample.
+A spike narrower than an eighth of a sample can be stepped over with no warning. So can one narrower
+than a millionth of a beat, since no check uses more samples than that.
 
 ## How far to trust it
 
