@@ -2,11 +2,17 @@
 import server/scenarios { CommandResult, read_file, run_command, write_file }
 import ./benches { aortic_file }
 
-// Puts the example in rig.json with these changes, and with fewer samples to keep the tests quick.
+// Puts the example in rig.json with these changes.
+fn with_example(changes: [(Str, Str)], scene: fn()) {
+  scenarios.run(main, autostart: false, files: [("rig.json", aortic_file(changes))], scene)
+}
+
+// The same, with fewer samples to keep the tests quick.
 fn with_rig(changes: [(Str, Str)], scene: fn()) {
-  file =
-    aortic_file(changes).replace(`"reservoir_mmhg"`, `"samples_per_beat": 1000, "reservoir_mmhg"`)
-  scenarios.run(main, autostart: false, files: [("rig.json", file)], scene)
+  with_example(
+    changes + [(`"reservoir_mmhg"`, `"samples_per_beat": 1000, "reservoir_mmhg"`)],
+    scene,
+  )
 }
 
 // The words that follow `label` on the first line that starts with it.
@@ -18,6 +24,11 @@ fn row(output: Str, label: Str) -> List<Text> {
 
 fn number(output: Str, label: Str, column: Int = 0) -> F64 {
   row(output, label)[column].to_float() else panic("that cell isn't a number")
+}
+
+// The section whose title starts this way, without its last newline.
+fn section(output: Str, title: Str) -> Str? {
+  output.split_text("\n\n").first_where(part => part.starts_with(title))
 }
 
 fn refused(exit_code: u8, message: Str) -> CommandResult {
@@ -174,5 +185,27 @@ test "a rig with no knobs or targets is just measured" with scenarios {
 test "a knob's name may have an equals sign in it" with scenarios {
   with_rig([(`"air"`, `"a=b"`)], () => {
     expect row(run_command("rig.json --as-set --set a=b=7").stdout, "a=b")[0] == "7"
+  })
+}
+
+test "the leakage of a valve that never seats is marked as not measured" with scenarios {
+  with_example([(`"closing_ms": 50`, `"closing_ms": 400`)], () => {
+    ran = run_command("rig.json --as-set")
+    expect ran.exit_code == 1
+    expect section(ran.stdout, "Volumes") == """
+      Volumes per beat
+        phase           mL     ms  samples
+        forward      59.31  447.9     2090
+        closing      31.49  409.3     1910
+        leakage       0.00    0.0        0  NOT MEASURED: the valve never seats
+        net forward  27.82  857.1     4000
+      """
+  })
+}
+
+test "a perfect seal's leakage is a plain 0" with scenarios {
+  with_example([(`"leak_area_cm2": 0.01`, `"leak_area_cm2": 0`)], () => {
+    ran = run_command("rig.json --as-set --set stroke=82 --set air=7 --set resistance=5.2")
+    expect ran.exit_code == 1 and row(ran.stdout, "leakage") == ["0.00", "508.5", "2373"]
   })
 }
