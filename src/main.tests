@@ -209,3 +209,14 @@ test "a perfect seal's leakage is a plain 0" with scenarios {
     expect ran.exit_code == 1 and row(ran.stdout, "leakage") == ["0.00", "508.5", "2373"]
   })
 }
+
+test "the leakage is marked just when the CSV shows no seated sample" with scenarios {
+  closing = "\"closing_ms\": {each(50, 150, 200, 250, 400)}"
+  with_rig([(`"closing_ms": 50`, closing)], () => {
+    output = run_command("rig.json --as-set --set resistance={each(0, 3, 6)} --csv beat.csv").stdout
+    file = read_file("beat.csv") else panic("it was saved")
+    seats = file.lines().any(line => line.split(',').get(6) == "0.000000")
+    expect row(output, "leakage")[3..].join(" ")
+      == if seats { "" } else { "NOT MEASURED: the valve never seats" }
+  })
+}

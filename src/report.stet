@@ -86,6 +86,14 @@ pub fn measurements(settled: SettledBeat, found: Readings) -> Text {
 }
 
 pub fn volumes(settled: SettledBeat, found: Readings) -> Text {
+  // The leakage is marked just when the leaflets are off their seat in every sample.
+  claim before unicode.format_table(rows, _) {
+    rows.size > 3
+      and rows[3].first() == "leakage"
+      and (rows[3].get(4) == "NOT MEASURED: the valve never seats")
+        == every sample in settled.beat.samples { sample.opening > 0.0 }
+  }
+
   step_ms = settled.circuit.step_seconds() * 1000.0
   tallies = found.tallies
   net = Tally { samples: settled.beat.samples.size, volume: tallies.net_volume() }
