@@ -4,9 +4,6 @@
 - **Should the report say when a miss isn't certain?** With over 500 combinations, the search doesn't
   try them all. It can miss targets that could be met, or give up two where one would do, and the
   report reads the same as for targets that are out of reach.
-- **Should a valve that never seats be flagged?** All of its backflow counts as closing, so it shows
-  a leakage of 0.00 mL, as a perfect seal does. The example does that with `--as-set` and a
-  `closing_ms` of 400. The only sign is that the leakage phase has 0 samples.
 
 ## Rules that must always hold
 1. My measurements come from one whole beat, and only after the rig has settled. If it doesn't
@@ -18,6 +15,7 @@
 4. A target is never called met unless the printed settings meet it. One that's out of reach is
    reported as missed.
 5. The simulated rig neither makes nor loses water.
+6. If the valve never seats, I'm told that its leakage wasn't measured.
 
 ## Other rules
 - The valve under test is the one that the piston ejects through (the aortic or pulmonary position).
@@ -29,6 +27,8 @@
 - Forward flow is any sample whose water goes forward. Closing runs from the end of forward flow
   until the leaflets first seat, even if that's early in the next beat, and the rest is leakage. So a
   valve that never seats has no leakage, unless it has no forward flow either.
+- The leakage row is marked `NOT MEASURED` when the leaflets are seated in no sample of the measured
+  beat. One seated sample, in any phase, leaves the mark off. It doesn't change the exit code.
 - Systolic, diastolic and mean pressure are taken in the first section's chamber. The pressure drop
   is from the pump chamber to there, with no pressure recovery.
 - The mean and peak drop, the RMS flow and the orifice area cover forward flow with a positive drop.

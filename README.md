@@ -26,6 +26,9 @@ The first takes about a second, and begins:
 
 `--set` says where a knob is now, so "turn from" starts there, and not at the rig file's position.
 
+If the valve's leaflets are seated in no sample of the beat, its leakage row ends with
+`NOT MEASURED: the valve never seats`. Don't record that number as a leakage.
+
 It exits with 0 if every target is met, 1 if one is missed, 2 for bad input, 3 if the rig doesn't
 settle, and 4 if the report or the CSV can't be written.
 
@@ -71,6 +74,7 @@ values that are handed to the code that prints them.
 - Every sample of a beat, including the first, is in exactly one phase, as NOTES.md defines them.
   Each volume is the water of its own phase's samples, and the three add up exactly to the water
   that crossed the valve.
+- The leakage row is given its `NOT MEASURED` mark exactly when no sample has the leaflets seated.
 - The pressures, cardiac output, pressure drops, RMS flow, orifice area and regurgitant fraction
   each come from the samples or volumes that NOTES.md says. Their claims restate the formulas, so
   they don't show that a formula is the right one, or how much it rounds.

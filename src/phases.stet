@@ -106,6 +106,10 @@ pub fn tally(samples: [Sample]) -> Tallies {
   tallies
 }
 
+// An empty leakage phase doesn't show this. Leaflets can be seated only while water flows forward,
+// and a beat with no forward flow is all leakage, seated or not.
+pub fn never_seats(samples: [Sample]) -> Bool { samples.all(sample => sample.opening > 0.0) }
+
 pub fn Tallies.net_volume(self) -> Int { @forward.volume + @closing.volume + @leakage.volume }
 
 fn Tally.add(edit self, sample: Sample) {

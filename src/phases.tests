@@ -57,3 +57,10 @@ test "the volumes don't depend on where the beat starts" (steps: List<(i8, Bool)
   start = Int(shift) % (samples.size + 1)
   expect tally(samples[start..] + samples[..start]) == tally(samples)
 }
+
+test "one seated sample counts as seating, whatever the phases are" {
+  expect never_seats(beat([(9, 1.0), (-7, 1e-9)]))
+  expect never_seats(beat([(-1, 0.5), (-1, 0.5)]))  // Both are leakage.
+  expect not never_seats(beat([(9, 1.0), (-7, 0.5), (0, 0.0)]))
+  expect not never_seats(beat([(1, 0.0), (9, 1.0), (-7, 0.5)]))  // None is leakage.
+}

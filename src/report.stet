@@ -97,11 +97,16 @@ pub fn volumes(settled: SettledBeat, found: Readings) -> Text {
   step_ms = settled.circuit.step_seconds() * 1000.0
   tallies = found.tallies
   net = Tally { samples: settled.beat.samples.size, volume: tallies.net_volume() }
+  var leakage = volume_row("leakage", tallies.leakage, -1.0, step_ms)
+  if phases.never_seats(settled.beat.samples) {
+    leakage.push("NOT MEASURED: the valve never seats")
+  }
+
   rows: List<List<Text>> = [
     ["phase", "mL", "ms", "samples"],
     volume_row("forward", tallies.forward, 1.0, step_ms),
     volume_row("closing", tallies.closing, -1.0, step_ms),
-    volume_row("leakage", tallies.leakage, -1.0, step_ms),
+    leakage,
     volume_row("net forward", net, 1.0, step_ms),
   ]
   section("Volumes per beat", unicode.format_table(rows, [:left, :right, :right, :right]))
