@@ -220,3 +220,27 @@ test "the leakage is marked just when the CSV shows no seated sample" with scena
       == if seats { "" } else { "NOT MEASURED: the valve never seats" }
   })
 }
+
+const near_the_edge = "rig.json --as-set --set stroke=81.5 --set air=6.5 --set resistance=5.2"
+
+test "a target that's met only at this time step is warned of" with scenarios {
+  with_example([], () => {
+    ran = run_command(near_the_edge)
+    expect ran.exit_code == 0 and ran.stdout.contains("Targets: all met")
+    expect section(ran.stdout, "WARNING") == """
+      WARNING: the time step may be too long, so raise samples_per_beat
+        With 32000 samples per beat, the diastolic pressure is 77.99 and not 78.01.
+      """
+  })
+}
+
+test "a target that's missed only at this time step is warned of" with scenarios {
+  with_example([(`"value": 120,`, `"value": 118.25,`), (`"value": 80,`, `"value": 79,`)], () => {
+    ran = run_command(near_the_edge)
+    expect ran.exit_code == 1 and ran.stdout.contains("Targets: 1 of 3 MISSED")
+    expect section(ran.stdout, "WARNING") == """
+      WARNING: the time step may be too long, so raise samples_per_beat
+        With 32000 samples per beat, the systolic pressure is 120.24 and not 120.28.
+      """
+  })
+}
