@@ -3,11 +3,25 @@ import ./circuit { Circuit, SamplesPerBeat, max_samples_per_beat }
 import ./readings { Readings, ml }
 import ./report { fixed }
 import ./settling { BeatCount, SettledBeat }
-import ./targets { Quantity }
+import ./targets { Quantity, Target }
 
 const allowed_share = 0.02
 const allowed_difference = 0.05  // in the reading's own unit, for readings near 0
 const fine_factor = 8
+
+// Whether each target has the same verdict with eight times the samples, up to 1,000,000.
+pub spec fn keeps_verdicts(settled: SettledBeat, max_beats: BeatCount, wanted: [Target]) -> Bool {
+  fine = min(8 * settled.circuit.samples_per_beat, 1_000_000)
+  fine == settled.circuit.samples_per_beat
+    or (settling.settle(
+      Circuit { ..settled.circuit, samples_per_beat: fine },
+      max_beats,
+    ) returns again
+      and every target in wanted {
+        targets.meets(target, readings.measure(settled))
+          == targets.meets(target, readings.measure(again))
+      })
+}
 
 // Returns a line for each reading that depends on the time step, from the first other step that
 // moves any.

@@ -95,6 +95,14 @@ fn run(options: Options) -> u8 {
   claim before report.waveforms(beat) { is_at_reported_settings(beat) }
   claim before report.samples_csv(beat) { is_at_reported_settings(beat) }
 
+  // With no warning, a much shorter time step gives the same verdicts.
+  claim if succeeds {
+    report.step_warning called or any report.settings(_, bench) returned _ {
+      bench.settle() returns settled
+        and accuracy.keeps_verdicts(settled, bench.max_beats(), bench.targets())
+    }
+  }
+
   // The only file that's written is the CSV, once it's been found not to be the rig file.
   claim never uses files except [files.read, io.save_or_print]
   claim before io.save_or_print(out, _) {

@@ -41,6 +41,10 @@ pub spec fn is_reading_of(value: F64, quantity: Quantity, found: Readings) -> Bo
   }
 }
 
+pub spec fn meets(target: Target, found: Readings) -> Bool {
+  (figure(target.of.read(found)).units - target.value.units).abs() <= target.tolerance.units
+}
+
 pub fn Quantity.read(self, found: Readings) -> F64 {
   claim is_reading_of(result, self, found)
 
