@@ -45,6 +45,9 @@
 - The time step warning comes when a measurement or a volume moves by over 2% and over 0.05, or the
   rig doesn't settle, with half the samples (twice, if there are under 200) or with eight times as
   many (up to 1,000,000). The phases' times aren't checked. It doesn't change the exit code.
+- In that second check only, a reading also counts as moved if its target changes between met and
+  missed, either way. It gets one line, in the usual place. If the first check finds anything, its
+  lines are the whole warning. A rig that already has 1,000,000 samples gets only the first.
 - Positions have up to four decimal places and targets two, and both are within a billion of 0.
   `samples_per_beat` is from 100 to 1,000,000, and `beats_per_minute` is at most 10,000.
 - A drawn stroke that's finer than the time step is accepted.

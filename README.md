@@ -53,9 +53,9 @@ Start from a copy of examples/aortic.json. The water goes round one loop:
 \* A number, or the name of the knob that sets it.
 
 The report starts with a warning if a reading moves by over 2% with a longer or a much shorter time
-step. Raise `samples_per_beat` until that goes away. Even with no warning, a reading can be off by a
-few percent, so check a close verdict with more samples. NOTES.md defines the phases and the
-measurements.
+step, or if the much shorter one changes a target between met and missed. Raise `samples_per_beat`
+until that goes away. Even with no warning, a reading can be off by a few percent, so a still shorter
+step can change a close verdict. NOTES.md defines the phases and the measurements.
 
 A drawn stroke may be finer than the time step, but the piston's travel is only read once a sample.
 A spike narrower than an eighth of a sample can be stepped over with no warning. So can one narrower
@@ -84,6 +84,8 @@ values that are handed to the code that prints them.
   within its tolerance.
 - The verdicts, measurements, volumes, waveforms and CSV are all for the settings in the report. A
   run that gets to its end exits with 0 if every verdict is met, and otherwise with 1.
+- If a report has no warning, each target gets the same verdict with eight times the samples, or with
+  1,000,000 if that's fewer.
 - The only file that's written is the CSV, and only after it was found not to be the rig file.
 
 **Checked on every run,** with a proof that the check can't be skipped
@@ -95,7 +97,7 @@ values that are handed to the code that prints them.
 - That the rig file and `--set` are read rightly, and that each number and each knob's value reaches
   its own part of the rig.
 - The printing: that each number is on its own line or in its own column, and the charts.
-- The time step warning, and exit codes 2, 3 and 4.
+- The rest of the time step warning, and exit codes 2, 3 and 4.
 - That the search finds a setting when there is one, and which it chooses when there's none. If the
   unlocked knobs have at most 500 combinations, it tries them all before it reports a miss. Beyond
   that, a miss means that it found none. On 2,000 random rigs with tight targets that could be met,

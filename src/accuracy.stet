@@ -3,7 +3,7 @@ import ./circuit { Circuit, SamplesPerBeat, max_samples_per_beat }
 import ./readings { Readings, ml }
 import ./report { fixed }
 import ./settling { BeatCount, SettledBeat }
-import ./targets { Quantity, Target }
+import ./targets { Quantity, Target, meets }
 
 const allowed_share = 0.02
 const allowed_difference = 0.05  // in the reading's own unit, for readings near 0
@@ -12,37 +12,55 @@ const fine_factor = 8
 // Whether each target has the same verdict with eight times the samples, up to 1,000,000.
 pub spec fn keeps_verdicts(settled: SettledBeat, max_beats: BeatCount, wanted: [Target]) -> Bool {
   fine = min(8 * settled.circuit.samples_per_beat, 1_000_000)
-  fine == settled.circuit.samples_per_beat
-    or (settling.settle(
-      Circuit { ..settled.circuit, samples_per_beat: fine },
-      max_beats,
-    ) returns again
-      and every target in wanted {
-        targets.meets(target, readings.measure(settled))
-          == targets.meets(target, readings.measure(again))
-      })
+  fine == settled.circuit.samples_per_beat or has_same_verdicts(settled, fine, max_beats, wanted)
+}
+
+spec fn has_same_verdicts(
+  settled: SettledBeat,
+  other: SamplesPerBeat,
+  max_beats: BeatCount,
+  wanted: [Target],
+) -> Bool {
+  settling.settle(Circuit { ..settled.circuit, samples_per_beat: other }, max_beats) returns again
+    and every target in wanted {
+      meets(target, readings.measure(settled)) == meets(target, readings.measure(again))
+    }
 }
 
 // Returns a line for each reading that depends on the time step, from the first other step that
 // moves any.
-pub fn doubts(settled: SettledBeat, max_beats: BeatCount) -> List<Text> {
-  for other in other_sample_counts(settled.circuit.samples_per_beat) {
-    lines = differences(settled, other, max_beats)
-    if not lines.is_empty() { return lines }
+pub fn doubts(settled: SettledBeat, max_beats: BeatCount, wanted: [Target]) -> List<Text> {
+  claim if result.is_empty() { keeps_verdicts(settled, max_beats, wanted) }
+
+  (quick, fine) = other_sample_counts(settled.circuit.samples_per_beat)
+
+  // The quick check is too rough to question a verdict.
+  lines = differences(settled, quick, max_beats, [])
+  if lines.is_empty() and fine is some(other) {
+    return differences(settled, other, max_beats, wanted)
   }
 
-  []
+  lines
 }
 
 // Half the samples is a quick check, and mostly shows about how large the solver's error is. But
 // ringing that one step damps out is just as absent at a longer one, so a much shorter one follows.
-fn other_sample_counts(used: SamplesPerBeat) -> List<SamplesPerBeat> {
+fn other_sample_counts(used: SamplesPerBeat) -> (SamplesPerBeat, SamplesPerBeat?) {
   quick = SamplesPerBeat.of(used / 2) else (used * 2)
   fine = min(used * fine_factor, max_samples_per_beat)
-  if fine == used { [quick] } else { [quick, fine] }
+  if fine == used { (quick, none) } else { (quick, fine) }
 }
 
-fn differences(settled: SettledBeat, other: SamplesPerBeat, max_beats: BeatCount) -> List<Text> {
+// However little a reading moves, it gets a line if that changes the verdict of a target in
+// `wanted`.
+fn differences(
+  settled: SettledBeat,
+  other: SamplesPerBeat,
+  max_beats: BeatCount,
+  wanted: [Target],
+) -> List<Text> {
+  claim if result.is_empty() { has_same_verdicts(settled, other, max_beats, wanted) }
+
   again = settling.settle(
     Circuit { ..settled.circuit, samples_per_beat: other },
     max_beats,
@@ -50,10 +68,18 @@ fn differences(settled: SettledBeat, other: SamplesPerBeat, max_beats: BeatCount
     return ["With {other} samples per beat, the rig doesn't settle."]
   }
 
-  theirs = checked_readings(readings.measure(again))
+  found = readings.measure(settled)
+  found_again = readings.measure(again)
+  overturned =
+    wanted.filter(target => target.judge(found).is_met != target.judge(found_again).is_met)
+  theirs = checked_readings(found_again)
   var lines = List<Text>()
-  for i, (label, value) in checked_readings(readings.measure(settled)) {
-    if has_moved(value, theirs[i].1) {
+  for i, (label, value) in checked_readings(found) {
+    invariant if lines.is_empty() {
+      every target in overturned { Int(target.of) >= i }
+    }
+
+    if has_moved(value, theirs[i].1) or overturned.any(target => target.of.label == label) {
       lines.push(
         "With {other} samples per beat, the {label} is {fixed(theirs[i].1, 2)} and not {fixed(value, 2)}."
       )
@@ -69,6 +95,10 @@ fn has_moved(reading: F64, other: F64) -> Bool {
 
 // Every measurement and volume in the report. One that the beat doesn't have counts as 0.
 fn checked_readings(found: Readings) -> List<(Text, F64)> {
+  claim every quantity: Quantity {
+    result.get(Int(quantity)) is some((label, _)) and label == quantity.label
+  }
+
   var checked = Quantity.all.map(quantity => (Text(quantity.label), quantity.read(found)))
   checked.push(("closing volume", -ml(found.tallies.closing.volume)))
   checked.push(("leakage volume", -ml(found.tallies.leakage.volume)))

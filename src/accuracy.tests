@@ -4,32 +4,32 @@ import ./rig
 
 test "the example's time step is short enough once it's tuned, and only just too long before" {
   var bench = rig.parse(aortic_file())
-  expect doubts(bench.settle(), 500)
+  expect doubts(bench.settle(), 500, bench.targets())
     == ["With 32000 samples per beat, the peak pressure drop is 25.72 and not 25.15."]
   bench.set("stroke", 82)
   bench.set("air", 7)
   bench.set("resistance", 5.2)
-  expect doubts(bench.settle(), 500).is_empty()
+  expect doubts(bench.settle(), 500, bench.targets()).is_empty()
 }
 
 test "a step that's as long as the leaflets' travel is doubted" {
   settled = settling.settle(Circuit { ..plain_circuit(), samples_per_beat: 100 }, 500)
-  expect doubts(settled, 500)
+  expect doubts(settled, 500, [])
     .any(line => line.starts_with("With 200 samples per beat, the closing"))
 }
 
 test "a check that can't be made is a doubt too" {
-  expect doubts(settling.settle(plain_circuit(), 500), 2)
+  expect doubts(settling.settle(plain_circuit(), 500), 2, [])
     == ["With 500 samples per beat, the rig doesn't settle."]
 }
 
 test other_sample_counts {
-  100       => [200, 800]
-  199       => [398, 1592]
-  200       => [100, 1600]
-  4000      => [2000, 32_000]
-  200_000   => [100_000, 1_000_000]
-  1_000_000 => [500_000]
+  100       => (200, 800)
+  199       => (398, 1592)
+  200       => (100, 1600)
+  4000      => (2000, 32_000)
+  200_000   => (100_000, 1_000_000)
+  1_000_000 => (500_000, none)
 }
 
 // A reading has to move by over 2% and over 0.05.
@@ -87,7 +87,7 @@ test "an orifice area that moves with the time step is doubted" {
   bench.set("stroke", 30)
   bench.set("air", 12)
   bench.set("resistance", 9)
-  expect doubts(bench.settle(), 500) == [
+  expect doubts(bench.settle(), 500, bench.targets()) == [
     "With 2000 samples per beat, the RMS forward flow is 239.80 and not 231.05.",
     "With 2000 samples per beat, the effective orifice area is 1.51 and not 1.45.",
   ]
@@ -125,7 +125,7 @@ test "ringing that both this step and a longer one damp out is doubted" {
   bench.set("stroke", 82)
   bench.set("air", 7.5)
   bench.set("resistance", 5.6)
-  expect doubts(bench.settle(), 500).any(line => {
+  expect doubts(bench.settle(), 500, bench.targets()).any(line => {
     line.contains("the diastolic pressure is") and line.ends_with("and not 80.26.")
   })
 }
@@ -140,10 +140,55 @@ test "readings that aren't doubted are near those from a far shorter step" {
   built.sections[0].chamber.wall_ml_per_mmhg = 0.005
   built.sections[0].resistance = each(0.0, 0.04)
   settled = settling.settle(built, 100)
-  if not doubts(settled, 100).is_empty() { return }
+  if not doubts(settled, 100, []).is_empty() { return }
   fine = settling.settle(Circuit { ..built, samples_per_beat: 128_000 }, 100)
   right = checked_readings(readings.measure(fine))
   for i, (_, value) in checked_readings(readings.measure(settled)) {
     expect value.is_near(right[i].1, max(0.03 * value.abs(), 0.1))
   }
+}
+
+// No reading of this rig moves by 2% in either check.
+fn tuned_example(samples_per_beat: SamplesPerBeat) -> SettledBeat {
+  built = rig.parse(aortic_file()).with_clicks([104, 12, 52]).circuit()
+  settling.settle(Circuit { ..built, samples_per_beat }, 100)
+}
+
+// A target that `inside` only just meets, at the edge that's toward `outside`.
+fn target_between(of: Quantity, inside: SettledBeat, outside: SettledBeat) -> Target {
+  edge = targets.figure(of.read(readings.measure(inside)))
+  is_top = edge < targets.figure(of.read(readings.measure(outside)))
+  Target { of, value: if is_top { edge - 1 } else { edge + 1 }, tolerance: 1 }
+}
+
+test "a verdict that only the quick check would change isn't doubted" {
+  target = Target { of: :forward_ml, value: 78.51, tolerance: 1 }
+  runs = [tuned_example(2000), tuned_example(4000), tuned_example(32_000)]
+  expect runs.map(run => target.judge(readings.measure(run)).is_met) == [false, true, true]
+  expect doubts(runs[1], 100, [target]) == []
+}
+
+test "if the quick check finds anything, its lines are the whole warning" {
+  settled = tuned_example(300)
+  fine = tuned_example(2400)
+  target = target_between(:systolic_mmhg, settled, fine)
+  expect not target.judge(readings.measure(fine)).is_met
+  quick = differences(settled, 150, 100, [])
+  expect not quick.is_empty() and doubts(settled, 100, [target]) == quick
+}
+
+test "each reading whose verdict changes either way gets one line, in its usual place" {
+  settled = tuned_example(each(100, 500))
+  fine = tuned_example(4000)
+  is_met_now = each(true, false)
+  wanted = Quantity.all.reversed().map(of => {
+    if is_met_now { target_between(of, settled, fine) } else { target_between(of, fine, settled) }
+  })
+
+  lines = differences(settled, 4000, 100, wanted)
+  for i, quantity in Quantity.all { expect lines[i].contains("the {quantity.label} is") }
+
+  // At 100 samples, some of those also move by over 2%.
+  others = differences(settled, 4000, 100, []).filter(line => not lines[..5].has(line))
+  expect lines[5..] == others
 }

@@ -134,7 +134,7 @@ fn run(options: Options) -> u8 {
     report.volumes(settled, found),
     report.waveforms(settled),
   ]
-  doubts = accuracy.doubts(settled, bench.max_beats())
+  doubts = accuracy.doubts(settled, bench.max_beats(), bench.targets())
   if not doubts.is_empty() { sections.insert(0, report.step_warning(doubts)) }
   io.with_stdout(add => add(sections.join("\n"))) catch e {
     fail Failure { trouble: :output_lost, message: "the report is incomplete: {e}" }

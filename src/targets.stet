@@ -68,20 +68,20 @@ pub fn Target.error(self, found: Readings) -> F64 {
   (@of.read(found) - F64(@value)) / F64(@tolerance)
 }
 
+pub fn Target.judge(self, found: Readings) -> Verdict {
+  claim result.is_met == meets(self, found)
+
+  got = figure(@of.read(found))
+  Verdict { target: self, got, is_met: @value - @tolerance <= got <= @value + @tolerance }
+}
+
 pub fn judge(targets: [Target], found: Readings) -> List<Verdict> {
   claim result.size == targets.size
   claim every i in 0..targets.size {
     result[i].target == targets[i] and result[i].got == figure(targets[i].of.read(found))
   }
 
-  var verdicts = List<Verdict>()
-  for target in targets {
-    got = figure(target.of.read(found))
-    is_met = target.value - target.tolerance <= got <= target.value + target.tolerance
-    verdicts.push(Verdict { target, got, is_met })
-  }
-
-  verdicts
+  targets.map(target => target.judge(found))
 }
 
 pub fn count_missed(verdicts: [Verdict]) -> Int {
