@@ -244,3 +244,75 @@ test "a target that's missed only at this time step is warned of" with scenarios
       """
   })
 }
+
+const all_tried = "  Every setting of the unlocked knobs was tried."
+const too_many = "  There are too many settings to try them all, so a better one may exist."
+const passed_over = "  Some settings were passed over, because the rig didn't settle there."
+
+// The lines under the last row of the targets' table.
+fn search_notes(output: Str) -> List<Text> {
+  lines = (section(output, "Targets") else panic("there's a report")).lines()
+  last_row = lines.find_last_where(line => line.ends_with("  met") or line.contains("  MISSED: "))
+    else panic("there's a target")
+  lines[last_row + 1..].map(line => Text(line))
+}
+
+const lock_stroke: (Str, Str) = (`"name": "stroke",`, `"name": "stroke", "locked": true,`)
+const lock_air: (Str, Str) = (`"name": "air",`, `"name": "air", "locked": true,`)
+
+const lock_resistance: (Str, Str) =
+  (`"name": "resistance",`, `"name": "resistance", "locked": true,`)
+
+const few_beats: (Str, Str) = (`"inlet"`, `"max_beats": 15, "inlet"`)
+
+test "a miss on a small panel says that settings which didn't settle were passed over"
+    with scenarios {
+  with_example([few_beats, lock_stroke, lock_resistance], () => {
+    ran = run_command("rig.json --set stroke=82 --set resistance=5.2")
+    expect ran.exit_code == 1 and row(ran.stdout, "air")[0] == "4.5"
+    expect section(ran.stdout, "Targets") == """
+      Targets: 2 of 3 MISSED
+        target              wanted   +/-     got
+        systolic pressure   120.00  2.00  127.40  mmHg   MISSED: 7.40 too high
+        diastolic pressure   80.00  2.00   72.42  mmHg   MISSED: 7.58 too low
+        cardiac output        5.00  0.10    4.97  L/min  met
+        Every setting of the unlocked knobs was tried.
+        Some settings were passed over, because the rig didn't settle there.
+      """
+  })
+}
+
+test "a miss on a large panel says that settings which didn't settle were passed over"
+    with scenarios {
+  set_time_limit(120s)
+  with_rig([few_beats], () => {
+    expect search_notes(run_command("rig.json").stdout) == [too_many, passed_over]
+  })
+}
+
+test "a miss is certain with 500 settings, and isn't with 501" with scenarios {
+  set_time_limit(120s)
+  (top, note) = each(("129.8", all_tried), ("130", too_many))
+  dial = "0.2, \"calibration\": [[30, 30], [{top}, {top}]]"
+  changes: List<(Str, Str)> = [
+    (`0.5, "calibration": [[30, 30], [130, 130]]`, dial),
+    (`{ "of": "systolic_mmhg", "value": 120, "tolerance": 2 },`, ""),
+    (`{ "of": "diastolic_mmhg", "value": 80, "tolerance": 2 },`, ""),
+    (`"value": 5,`, `"value": 10,`),
+    lock_air,
+    lock_resistance,
+  ]
+  with_rig(changes, () => {
+    ran = run_command("rig.json --set air=7 --set resistance=5.2")
+    expect ran.exit_code == 1 and row(ran.stdout, "stroke")[0] == top
+    expect search_notes(ran.stdout) == [note]
+  })
+}
+
+test "a miss with every knob locked is certain, and --as-set says nothing of a search"
+    with scenarios {
+  with_rig([lock_stroke, lock_air, lock_resistance], () => {
+    expect search_notes(run_command("rig.json --as-set").stdout) == []
+    expect search_notes(run_command("rig.json").stdout) == [all_tried]
+  })
+}
