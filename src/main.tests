@@ -316,3 +316,42 @@ test "a miss with every knob locked is certain, and --as-set says nothing of a s
     expect search_notes(run_command("rig.json").stdout) == [all_tried]
   })
 }
+
+// This doesn't depend on how the search works. It runs the command `--as-set` at each setting. Some
+// rigs are too slow to settle with much air, and some boil the water at a long stroke.
+test "what a search says of a small panel agrees with trying each setting by hand" with scenarios {
+  set_time_limit(120s)
+  is_stroke_locked = each(false, true)
+  is_air_locked = each(false, true)
+  limits = "\"samples_per_beat\": 100, \"max_beats\": {each(15, 500)}, \"inlet\""
+  var changes: List<(Str, Str)> = [
+    (`"inlet"`, limits),
+    (`"open_area_cm2": 5`, each(`"open_area_cm2": 5`, `"open_area_cm2": 0.1`)),
+    (`"at": 60, "step": 0.5`, `"at": 30, "step": 50`),
+    (`"at": 3, "step": 0.5`, `"at": 1, "step": 7`),
+    (`"tolerance": 2`, each(`"tolerance": 2`, `"tolerance": 70`)),
+    (`"tolerance": 0.1`, `"tolerance": 1`),
+    lock_resistance,
+  ]
+  if is_stroke_locked { changes.push(lock_stroke) }
+  if is_air_locked { changes.push(lock_air) }
+  with_example(changes, () => {
+    var exit_codes = List<Int>()
+    for stroke in [30, 80, 130] {
+      for air in [1, 8, 15] {
+        if (is_stroke_locked and stroke != 30) or (is_air_locked and air != 1) { continue }
+        by_hand = run_command("rig.json --as-set --set stroke={stroke} --set air={air}")
+        exit_codes.push(by_hand.exit_code)
+      }
+    }
+
+    notes = search_notes(run_command("rig.json").stdout)
+    if exit_codes.has(0) {
+      expect notes == []
+    } else if exit_codes.has(3) {
+      expect notes == [all_tried, passed_over]
+    } else {
+      expect notes == [all_tried]
+    }
+  })
+}
