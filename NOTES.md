@@ -1,9 +1,7 @@
 # Notes
 
 ## Open questions
-- **Should the report say when a miss isn't certain?** With over 500 combinations, the search doesn't
-  try them all. It can miss targets that could be met, or give up two where one would do, and the
-  report reads the same as for targets that are out of reach.
+There are none.
 
 ## Rules that must always hold
 1. My measurements come from one whole beat, and only after the rig has settled. If it doesn't
@@ -16,6 +14,8 @@
    reported as missed.
 5. The simulated rig neither makes nor loses water.
 6. If the valve never seats, I'm told that its leakage wasn't measured.
+7. I'm only told that every setting was tried if it was, and a miss never hides that settings were
+   passed over.
 
 ## Other rules
 - The valve under test is the one that the piston ejects through (the aortic or pulmonary position).
@@ -41,7 +41,11 @@
 - `--set` says where a knob is now, so "turn from" starts there.
 - The search passes over settings at which the rig doesn't settle. If it finds none that does, the
   message is about the starting one.
-- A pressure low enough to boil the water (47 mmHg absolute) counts as not settling.
+- When a search ends with a miss, a line under the targets says that every setting was tried, if the
+  unlocked knobs have at most 500 combinations or none is unlocked, and otherwise that there are too
+  many. A second says that some were passed over, if the rig didn't settle, for any reason, at one
+  that was tried, even the starting one. Neither comes with `--as-set`, or when no target is missed.
+ to boil the water (47 mmHg absolute) counts as not settling.
 - The time step warning comes when a measurement or a volume moves by over 2% and over 0.05, or the
   rig doesn't settle, with half the samples (twice, if there are under 200) or with eight times as
   many (up to 1,000,000). The phases' times aren't checked. It doesn't change the exit code.

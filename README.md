@@ -26,6 +26,14 @@ The first takes about a second, and begins:
 
 `--set` says where a knob is now, so "turn from" starts there, and not at the rig file's position.
 
+If the search ends with a target missed, lines under the targets say how certain that is:
+
+| Line | When it's printed |
+|-|-|
+| Every setting of the unlocked knobs was tried. | They have at most 500 combinations. |
+| There are too many settings to try them all, so a better one may exist. | They have more. |
+| Some settings were passed over, because the rig didn't settle there. | After either, if that happened at any setting that was tried. A higher `max_beats` may help. |
+
 If the valve's leaflets are seated in no sample of the beat, its leakage row ends with
 `NOT MEASURED: the valve never seats`. Don't record that number as a leakage.
 

@@ -120,7 +120,7 @@ fn main() -> u8 {
 
   var misses = 0
   for number in 0..rig_count {
-    if not meets_targets(tuning.tune(parse(rig_file(number)))) {
+    if not meets_targets(tuning.tune(parse(rig_file(number))).rig) {
       Console.print("missed on rig {number}")
       misses += 1
     }

@@ -77,7 +77,7 @@ fn run(options: Options) -> u8 {
   }
 
   // Every number and verdict is for those settings.
-  claim before report.verdicts(shown) {
+  claim before report.verdicts(shown, _) {
     any report.settings(_, bench) returned _ {
       bench.settle() returns settled
         and identical(shown, targets.judge(bench.targets(), readings.measure(settled)))
@@ -113,14 +113,15 @@ fn run(options: Options) -> u8 {
   }
 
   claim if succeeds {
-    any report.verdicts(shown) returned _ {
+    any report.verdicts(shown, _) returned _ {
       result == if shown.all(verdict => verdict.is_met) { 0 } else { 1 }
     }
   }
 
   start = read_rig(options)
   protect_rig_file(options)
-  bench = if options.as_set { copy start } else { tuning.tune(start) }
+  tuned: tuning.Tuned? = if options.as_set { none } else { tuning.tune(start) }
+  bench = tuned?.rig else start
   settled = bench.settle() catch e {
     fail Failure { trouble: :unsettled, message: "the rig didn't settle: {e.message()}" }
   }
@@ -129,7 +130,7 @@ fn run(options: Options) -> u8 {
   verdicts = targets.judge(bench.targets(), found)
   var sections: List<Text> = [
     report.settings(start, bench),
-    report.verdicts(verdicts),
+    report.verdicts(verdicts, tuned?.coverage),
     report.measurements(settled, found),
     report.volumes(settled, found),
     report.waveforms(settled),

@@ -8,6 +8,7 @@ import ./readings { Readings, ml }
 import ./rig { Rig }
 import ./settling { SettledBeat }
 import ./targets { Verdict }
+import ./tuning { Coverage }
 
 // `before` is the rig as the technician has it now.
 pub fn settings(before: Rig, after: Rig) -> Text {
@@ -30,7 +31,8 @@ pub fn settings(before: Rig, after: Rig) -> Text {
   section("Settings", unicode.format_table(rows, [:left, :right]))
 }
 
-pub fn verdicts(all: [Verdict]) -> Text {
+// `coverage` is none if there was no search.
+pub fn verdicts(all: [Verdict], coverage: Coverage?) -> Text {
   if all.is_empty() { return section("Targets", "The rig has no targets.") }
   var rows: List<List<Text>> = [["target", "wanted", "+/-", "got"]]
   for verdict in all {
@@ -54,7 +56,20 @@ pub fn verdicts(all: [Verdict]) -> Text {
 
   missed = targets.count_missed(all)
   title = if missed == 0 { "Targets: all met" } else { "Targets: {missed} of {all.size} MISSED" }
-  section(title, unicode.format_table(rows, [:left, :right, :right, :right]))
+  var body = unicode.format_table(rows, [:left, :right, :right, :right])
+  if missed > 0 and coverage is some(searched) { body.add(coverage_notes(searched)) }
+  section(title, body)
+}
+
+fn coverage_notes(coverage: Coverage) -> Text {
+  extent = if coverage.is_complete {
+    "Every setting of the unlocked knobs was tried."
+  } else {
+    "There are too many settings to try them all, so a better one may exist."
+  }
+
+  if not coverage.has_unsettled { return extent }
+  "{extent}\nSome settings were passed over, because the rig didn't settle there."
 }
 
 pub fn step_warning(doubts: [Text]) -> Text {

@@ -70,7 +70,7 @@ test "each target is printed with its own reading and verdict" {
     Target { of: :output_l_per_min, value: 4.4, tolerance: 0.1 },
     Target { of: :forward_ml, value: 72, tolerance: 1 },
   ]
-  expect verdicts(targets.judge(wanted, distinct_readings)) == """
+  expect verdicts(targets.judge(wanted, distinct_readings), none) == """
     Targets: 2 of 5 MISSED
       target              wanted   +/-     got
       systolic pressure   120.00  2.00  121.11  mmHg   met
@@ -80,8 +80,9 @@ test "each target is printed with its own reading and verdict" {
       forward volume       72.00  1.00   80.00  mL     MISSED: 8.00 too high
 
     """
-  expect verdicts(targets.judge(wanted[..2], distinct_readings)).starts_with("Targets: 1 of 2 MISS")
-  expect verdicts([]) == "Targets\n  The rig has no targets.\n"
+  expect verdicts(targets.judge(wanted[..2], distinct_readings), none)
+    .starts_with("Targets: 1 of 2 MISS")
+  expect verdicts([], none) == "Targets\n  The rig has no targets.\n"
 }
 
 test "a setting is printed in full, and says whether to turn the knob" {

@@ -29,15 +29,21 @@ data Trial { setting: Setting, errors: List<F64>, missed: Int }
 // A setting maps to none if the rig didn't settle there.
 type Search { rig: Rig, reaches: List<(Int, Int)>, tried: Map<Setting, Trial?> = Map() }
 
+// Whether a search tried every setting, and whether the rig didn't settle at any that it did try.
+pub data Coverage { is_complete: Bool, has_unsettled: Bool }
+
+pub data Tuned { rig: Rig, coverage: Coverage }
+
 // Returns the rig with its knobs turned. If it already meets its targets, or settles nowhere, it's
 // returned as it is.
-pub fn tune(start: Rig) -> Rig {
-  claim rig.is_same_bench(result, start)
+pub fn tune(start: Rig) -> Tuned {
+  claim rig.is_same_bench(result.rig, start)
 
   var search = Search { rig: start, reaches: start.knobs.map(knob => knob.reach()) }
   search.run(start.knobs.map(knob => knob.click))
-  best = search.best() else return start
-  start.with_clicks(best.setting)
+  coverage = search.coverage()
+  best = search.best() else return Tuned { rig: start, coverage }
+  Tuned { rig: start.with_clicks(best.setting), coverage }
 }
 
 fn try_setting(start: Rig, setting: Setting) -> Trial? {
@@ -88,6 +94,15 @@ fn Search.is_done(self) -> Bool { @trials().any(trial => trial.missed == 0) }
 // The fewest misses, and then the nearest. Of equals, it's the one that was tried first.
 fn Search.best(self) -> Trial? {
   @trials().min_by(trial => (trial.missed, dot(trial.errors, trial.errors)))
+}
+
+// This goes by what was tried, so it stays true if a stage is ever made to stop sooner.
+fn Search.coverage(self) -> Coverage {
+  Coverage {
+    is_complete: @every_setting() is some(settings)
+      and settings.all(setting => @tried.has(setting)),
+    has_unsettled: @tried.any((_, trial) => trial is none),
+  }
 }
 
 // Returns the trials of those settings that settle.

@@ -18,44 +18,44 @@ fn misses(bench: Rig) -> List<Text> {
 test "the example is tuned from every corner of its dials" {
   set_time_limit(120s)
   start = quick_rig().with_clicks([each(0, 200), each(0, 28), each(0, 100)])
-  expect misses(tune(start)).is_empty()
+  expect misses(tune(start).rig).is_empty()
 }
 
 test "a rig that meets its targets is left alone" {
   var start =
     quick_rig([(`"tolerance": 2`, `"tolerance": 200`), (`"tolerance": 0.1`, `"tolerance": 9`)])
   start.set("air", 4)
-  expect clicks(tune(start)) == clicks(start)
+  expect clicks(tune(start).rig) == clicks(start)
 }
 
 test "the other knobs work around a locked one" {
   start = quick_rig([(`"at": 3, "step": 0.5`, `"at": 7, "locked": true, "step": 0.5`)])
-  tuned = tune(start)
+  tuned = tune(start).rig
   expect tuned.knobs[1].position() == 7 and misses(tuned).is_empty()
 }
 
 test "a target that's out of reach is missed, and doesn't take the others with it" {
   set_time_limit(120s)
-  tuned = tune(quick_rig([(`"value": 5,`, `"value": 20,`)]))
+  tuned = tune(quick_rig([(`"value": 5,`, `"value": 20,`)])).rig
   expect misses(tuned) == ["cardiac output"]
   expect tuned.knobs[0].position() == 130
 }
 
 test "of two targets that contradict each other, one is met" {
   set_time_limit(120s)
-  expect misses(tune(quick_rig([(`"value": 80,`, `"value": 130,`)]))).size == 1
+  expect misses(tune(quick_rig([(`"value": 80,`, `"value": 130,`)])).rig).size == 1
 }
 
 test "a start that doesn't settle isn't the end" {
   set_time_limit(120s)
   start = quick_rig([(`"inlet"`, `"max_beats": 30, "inlet"`)]).with_clicks([100, 28, 100])
   expect start.settle() fails :still_changing(_)
-  expect misses(tune(start)).is_empty()
+  expect misses(tune(start).rig).is_empty()
 }
 
 test "a rig that settles nowhere is left as it is" {
   start = quick_rig([(`"inlet"`, `"max_beats": 2, "inlet"`)])
-  expect clicks(tune(start)) == clicks(start)
+  expect clicks(tune(start).rig) == clicks(start)
 }
 
 test "on a small panel, no setting is better than the one chosen" {
@@ -65,7 +65,7 @@ test "on a small panel, no setting is better than the one chosen" {
     (`"step": 0.5`, `"step": 2`),
     (`"step": 0.1`, `"step": 3`),
   ])
-  fewest = misses(tune(start)).size
+  fewest = misses(tune(start).rig).size
   for stroke in 0..=4 {
     for air in 0..=7 {
       for resistance in 0..=3 {
@@ -107,7 +107,7 @@ test "two targets that are out of reach don't take the other two with them" {
   set_time_limit(120s)
   tuned = tune(quick_rig([
     (`"value": 80,`, `"value": 200, "tolerance": 2 }, { "of": "mean_mmhg", "value": 20,`),
-  ]))
+  ])).rig
   expect misses(tuned).size == 2
 }
 
@@ -147,7 +147,7 @@ test "targets that were read off some real setting are met" {
     (`"value": 5,`, "\"value\": {targets.figure(found.output_l_per_min)},"),
     (`"tolerance": 2`, `"tolerance": 0.3`),
   ])
-  expect misses(tune(start)).is_empty()
+  expect misses(tune(start).rig).is_empty()
 }
 
 expect choices(3, 2) == [[0, 1], [0, 2], [1, 2]]
@@ -156,7 +156,7 @@ const coarse_knob_file: [u8] = embed "../test/coarse_knob.json"
 
 test "a target that needs large clicks of a coarse knob is met" {
   set_time_limit(120s)
-  expect misses(tune(rig.parse(coarse_knob_file.utf8_lossy()))).is_empty()
+  expect misses(tune(rig.parse(coarse_knob_file.utf8_lossy())).rig).is_empty()
 }
 
 // In each of these, turning the named knob toward the answer makes things worse at first.
@@ -166,7 +166,7 @@ const far_air_file: [u8] = embed "../test/far_air.json"
 test "targets that are only met far along one knob's dial are met" {
   set_time_limit(120s)
   file = each(far_plug_file.utf8_lossy(), far_air_file.utf8_lossy())
-  expect misses(tune(rig.parse(file))) == []
+  expect misses(tune(rig.parse(file)).rig) == []
 }
 
 test "a sweep reaches both ends of a dial, each click of a coarse one, and none of a locked one" {
