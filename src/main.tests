@@ -326,7 +326,8 @@ test "what a search says of a small panel agrees with trying each setting by han
   limits = "\"samples_per_beat\": 100, \"max_beats\": {each(15, 500)}, \"inlet\""
   var changes: List<(Str, Str)> = [
     (`"inlet"`, limits),
-    (`"open_area_cm2": 5`, each(`"open_area_cm2": 5`, `"open_area_cm2": 0.1`)),
+    (`"open_area_cm2": 5`, each(`"open_area_cm2": 5`, `"open_area_cm2": 0.05`)),
+    (`"air_ml": 20`, `"air_ml": 2`),
     (`"at": 60, "step": 0.5`, `"at": 30, "step": 50`),
     (`"at": 3, "step": 0.5`, `"at": 1, "step": 7`),
     (`"tolerance": 2`, each(`"tolerance": 2`, `"tolerance": 70`)),
