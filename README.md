@@ -88,7 +88,11 @@ values that are handed to the code that prints them.
   they don't show that a formula is the right one, or how much it rounds.
 - A knob is always at a position that its dial has, and any other position is refused. The search
   changes nothing but the knobs' positions, and `--as-set` changes none.
-- A target is marked as met exactly when the reading of its own quantity, rounded to two places, is
+- If the report says that every setting was tried, none that settles misses fewer targets than the
+  one chosen. Unless it also says that some were passed over, the rig settles at them all. On a
+  panel of any size, a miss says that some were passed over exactly when the search's record, from
+  which nothing is ever dropped, has a setting that didn't settle.
+ exactly when the reading of its own quantity, rounded to two places, is
   within its tolerance.
 - The verdicts, measurements, volumes, waveforms and CSV are all for the settings in the report. A
   run that gets to its end exits with 0 if every verdict is met, and otherwise with 1.
@@ -106,8 +110,9 @@ values that are handed to the code that prints them.
   its own part of the rig.
 - The printing: that each number is on its own line or in its own column, and the charts.
 - The rest of the time step warning, and exit codes 2, 3 and 4.
-- That the search finds a setting when there is one, and which it chooses when there's none. If the
-  unlocked knobs have at most 500 combinations, it tries them all before it reports a miss. Beyond
-  that, a miss means that it found none. On 2,000 random rigs with tight targets that could be met,
-  at 1,000 samples a beat, it misses in 1. `stet run slow/search_trial.stet` repeats that in about
-  seven minutes, and fails if the figure has changed.
+- That the search tries every setting before it reports a miss, if the unlocked knobs have at most
+  500 combinations, and that it chooses the nearest of those with the fewest misses.
+- That it finds a setting on a larger panel, when there is one. On 2,000 random rigs with tight
+  targets that could be met, at 1,000 samples a beat, it misses in 1.
+  `stet run slow/search_trial.stet` repeats that in about seven minutes, and fails if the figure has
+  changed.

@@ -84,6 +84,18 @@ fn run(options: Options) -> u8 {
     }
   }
 
+  // What's said of the search comes from the one that chose those settings.
+  claim before report.verdicts(_, coverage) {
+    if options.as_set {
+      coverage is none
+    } else {
+      any tuning.tune(_) returned search {
+        coverage == search.coverage
+          and any report.settings(_, bench) returned _ { identical(bench, search.rig) }
+      }
+    }
+  }
+
   claim before report.measurements(beat, shown) {
     is_at_reported_settings(beat) and identical(shown, readings.measure(beat))
   }

@@ -33,6 +33,13 @@ pub fn settings(before: Rig, after: Rig) -> Text {
 
 // `coverage` is none if there was no search.
 pub fn verdicts(all: [Verdict], coverage: Coverage?) -> Text {
+  // The notes on a search come with every miss, and never without one.
+  claim before coverage_notes(shown) {
+    coverage == shown and all.any(verdict => not verdict.is_met)
+  }
+
+  claim if coverage is not none and all.any(verdict => not verdict.is_met) { coverage_notes called }
+
   if all.is_empty() { return section("Targets", "The rig has no targets.") }
   var rows: List<List<Text>> = [["target", "wanted", "+/-", "got"]]
   for verdict in all {

@@ -28,22 +28,57 @@ data Trial { setting: Setting, errors: List<F64>, missed: Int }
 
 // A setting maps to none if the rig didn't settle there.
 type Search { rig: Rig, reaches: List<(Int, Int)>, tried: Map<Setting, Trial?> = Map() }
+  claim every setting, trial in @tried { identical(trial, try_setting(@rig, setting)) }
+
+  // No stage forgets a setting that was tried, or leaves a knob's reach narrowed.
+  claim every method {
+    identical(@rig, old @rig)
+      and @reaches == old @reaches
+      and every setting, _ in old @tried { @tried.has(setting) }
+  }
 
 // Whether a search tried every setting, and whether the rig didn't settle at any that it did try.
 pub data Coverage { is_complete: Bool, has_unsettled: Bool }
 
 pub data Tuned { rig: Rig, coverage: Coverage }
 
+spec fn is_within(setting: [Int], reaches: [(Int, Int)]) -> Bool {
+  setting.size == reaches.size
+    and every i, click in setting { reaches[i].0 <= click <= reaches[i].1 }
+}
+
 // Returns the rig with its knobs turned. If it already meets its targets, or settles nowhere, it's
 // returned as it is.
 pub fn tune(start: Rig) -> Tuned {
   claim rig.is_same_bench(result.rig, start)
 
+  // If it says that it tried every setting, it doesn't hide one at which the rig doesn't settle.
+  claim if result.coverage.is_complete and not result.coverage.has_unsettled {
+    every setting: Setting {
+      if is_within(setting, start.knobs.map(knob => knob.reach())) {
+        try_setting(start, setting) is not none
+      }
+    }
+  }
+
+  // Nor does it hide one that misses fewer targets.
+  claim if result.coverage.is_complete {
+    every setting: Setting {
+      if is_within(setting, start.knobs.map(knob => knob.reach()))
+          and try_setting(start, setting) is some(other) {
+        try_setting(start, result.rig.knobs.map(knob => knob.click)) is some(chosen)
+          and chosen.missed <= other.missed
+      }
+    }
+  }
+
   var search = Search { rig: start, reaches: start.knobs.map(knob => knob.reach()) }
   search.run(start.knobs.map(knob => knob.click))
   coverage = search.coverage()
   best = search.best() else return Tuned { rig: start, coverage }
-  Tuned { rig: start.with_clicks(best.setting), coverage }
+  turned = start.with_clicks(best.setting)
+  prove turned.knobs.map(knob => knob.click) == best.setting
+  Tuned { rig: turned, coverage }
 }
 
 fn try_setting(start: Rig, setting: Setting) -> Trial? {
@@ -93,11 +128,26 @@ fn Search.is_done(self) -> Bool { @trials().any(trial => trial.missed == 0) }
 
 // The fewest misses, and then the nearest. Of equals, it's the one that was tried first.
 fn Search.best(self) -> Trial? {
-  @trials().min_by(trial => (trial.missed, dot(trial.errors, trial.errors)))
+  claim if result is some(chosen) { identical(try_setting(@rig, chosen.setting), result) }
+  claim every _, trial in @tried {
+    if trial is some(other) { result is some(chosen) and chosen.missed <= other.missed }
+  }
+
+  trials = @trials()
+  fewest = (try trials.min_by(trial => trial.missed)).missed
+  trials.filter(trial => trial.missed == fewest).min_by(trial => dot(trial.errors, trial.errors))
 }
 
 // This goes by what was tried, so it stays true if a stage is ever made to stop sooner.
 fn Search.coverage(self) -> Coverage {
+  claim if result.is_complete {
+    every setting: Setting {
+      if is_within(setting, @reaches) { @tried.has(setting) }
+    }
+  }
+
+  claim result.has_unsettled == any setting, _ in @tried { try_setting(@rig, setting) is none }
+
   Coverage {
     is_complete: @every_setting() is some(settings)
       and settings.all(setting => @tried.has(setting)),
@@ -116,13 +166,38 @@ fn Search.try_all(edit self, settings: [Setting]) -> List<Trial> {
 
 // Returns none if there are too many to try.
 fn Search.every_setting(self) -> List<Setting>? {
+  claim if result is some(all) {
+    every setting: Setting {
+      if is_within(setting, @reaches) { all.has(setting) }
+    }
+  }
+
   var settings: List<Setting> = [[]]
-  for (low, high) in @reaches {
+  for at, (low, high) in @reaches {
+    invariant every setting: Setting {
+      if is_within(setting, @reaches[..at]) { settings.has(setting) }
+    }
+
     if high - low + 1 > small_panel / settings.size { return none }
-    settings = settings.flat_map(first => List.filled_by(high - low + 1, i => first + [low + i]))
+    settings = with_each_click(settings, low, high)
+    prove every setting: Setting {
+      if is_within(setting, @reaches[..at + 1]) { settings.has(setting) }
+    } by {
+      prove is_within(setting[..at], @reaches[..at])
+      prove setting == setting[..at] + [setting[at]]
+    }
   }
 
   settings
+}
+
+// Extends each setting by one more knob, at each of its clicks.
+fn with_each_click(settings: [Setting], low: Int, high: Int) -> List<Setting> {
+  claim every first in settings {
+    every click in low..=high { result.has(first + [click]) }
+  }
+
+  settings.flat_map(first => List.filled_by(high - low + 1, i => first + [low + i]))
 }
 
 // The seed is fixed, so that a rig file always gives the same answer.
