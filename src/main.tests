@@ -356,3 +356,22 @@ test "what a search says of a small panel agrees with trying each setting by han
     }
   })
 }
+
+test "a rig whose steps take many rounds to solve is measured" with scenarios {
+  changes: List<(Str, Str)> = [
+    (`"beats_per_minute": 70`, `"beats_per_minute": 120`),
+    (`"closing_ms": 50`, `"closing_ms": 30`),
+    (`"inlet"`, `"samples_per_beat": 500, "inlet"`),
+  ]
+  with_example(changes, () => {
+    ran = run_command("rig.json --as-set --set stroke=82 --set air=7 --set resistance=5.2")
+    expect ran.stderr == "" and ran.exit_code == 1
+    expect section(ran.stdout, "Targets") == """
+      Targets: 3 of 3 MISSED
+        target              wanted   +/-     got
+        systolic pressure   120.00  2.00  194.01  mmHg   MISSED: 74.01 too high
+        diastolic pressure   80.00  2.00  142.84  mmHg   MISSED: 62.84 too high
+        cardiac output        5.00  0.10    8.82  L/min  MISSED: 3.82 too high
+      """
+  })
+}
