@@ -46,6 +46,8 @@ There are none.
   many. A second says that some were passed over, if the rig didn't settle, for any reason, at one
   that was tried, even the starting one. Neither comes with `--as-set`, or when no target is missed.
  to boil the water (47 mmHg absolute) counts as not settling.
+- A rig whose steps can be solved is measured, if it settles. A step only counts as unsolvable after
+  100 rounds of the solver, or if it has over a billion mmHg, or over a liter through the valve.
 - The time step warning comes when a measurement or a volume moves by over 2% and over 0.05, or the
   rig doesn't settle, with half the samples (twice, if there are under 200) or with eight times as
   many (up to 1,000,000). The phases' times aren't checked. It doesn't change the exit code.

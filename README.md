@@ -77,8 +77,9 @@ The proofs start from the rig as it was read, and take the physics as given. The
 values that are handed to the code that prints them.
 - The measured beat has all of its samples, and is the first in a run from rest that agrees with the
   one just before it, within the limits in NOTES.md. The simulation only gives up if no beat
-  within `max_beats` does, or if the water boils or a step can't be solved first. When those two
-  happen is only tested.
+  within `max_beats` does, or if the water boils or a step can't be solved first.
+- It only gives up on a step after 100 rounds of the solver, or on an answer that boils the water,
+  is over a billion mmHg or sends over a liter through the valve in one sample.
 - Every sample of a beat, including the first, is in exactly one phase, as NOTES.md defines them.
   Each volume is the water of its own phase's samples, and the three add up exactly to the water
   that crossed the valve.
@@ -106,6 +107,8 @@ values that are handed to the code that prints them.
 **Only tested**
 - The physics, against textbook formulas, and that no water is made or lost. It hasn't been
   compared with a real bench, so treat its settings as a place to start.
+- That those rounds are enough for a sound rig, on 1,000 random ones. Above about 20 atmospheres,
+  rounding can keep the solver from finishing a step.
 - That the rig file and `--set` are read rightly, and that each number and each knob's value reaches
   its own part of the rig.
 - The printing: that each number is on its own line or in its own column, and the charts.

@@ -90,6 +90,7 @@ pub fn Circuit.stored_ml(self, state: State) -> List<F64> {
 // Runs from the start of one stroke to the start of the next.
 pub fn Circuit.run_beat(self, edit state: State) -> List<Sample> {
   claim if succeeds { result.size == @samples_per_beat }
+  claim if fails { Circuit.step failed _ or Circuit.sample failed _ }
 
   var workspace = Workspace(state), samples = List<Sample>(), piston_before = 0.0
   samples.reserve(@samples_per_beat)
@@ -133,6 +134,12 @@ fn Circuit.flow_line(self, state: State, index: Int, step: FlowStep) -> FlowLine
 }
 
 fn Circuit.sample(self, state: State, piston_ml: F64) -> Sample {
+  // It only gives up on more than a liter in one sample.
+  spec crossed = (state.flows[1] * @step_seconds() * 1e9).round()
+  claim if fails {
+    crossed.to_int(-1_000_000_000_000, 1_000_000_000_000) is none
+  }
+
   picoliters = (state.flows[1] * @step_seconds() * picoliters_per_ml).round()
   volume =
     picoliters.to_int(-max_sample_picoliters, max_sample_picoliters) else fail Breakdown.unsolvable
@@ -148,6 +155,16 @@ fn Circuit.sample(self, state: State, piston_ml: F64) -> Sample {
 
 // Advances by one sample, during which the piston pushes `pushed_ml` into the pump chamber.
 fn Circuit.step(self, edit state: State, edit workspace: Workspace, pushed_ml: F64) {
+  // It only gives up after 100 rounds, or on an answer that's out of range. This has its own copy
+  // of each limit, so that a slip in the code's shows.
+  claim if fails {
+    if Circuit.improve returned true {
+      any pressure in workspace.pressures { pressure < -713.0 or pressure > 1e9 }
+    } else {
+      Circuit.improve.calls.size >= 100
+    }
+  }
+
   seconds = @step_seconds()
   state.inlet_opening = state.move_valve(@inlet, 0, state.inlet_opening, seconds)
   state.valve_opening = state.move_valve(@valve, 1, state.valve_opening, seconds)

@@ -1,3 +1,4 @@
+import random { Rng }
 import ./benches { plain_circuit }
 import ./readings
 
@@ -159,4 +160,71 @@ test "twice the density, viscosity and stiffness give the same flows at twice th
 
 fn with_heavier_leaflets(valve: Valve) -> Valve {
   Valve { ..valve, opening_ms: 2.0 * valve.opening_ms, closing_ms: 2.0 * valve.closing_ms }
+}
+
+// Each decade of the range is as likely as another.
+fn spread(edit rng: Rng, low: F64, high: F64) -> F64 { low * (high / low).pow(rng.float()) }
+
+fn spread_or_zero(edit rng: Rng, low: F64, high: F64) -> F64 {
+  if rng.chance(0.3) { 0.0 } else { spread(edit rng, low, high) }
+}
+
+fn random_valve(edit rng: Rng, least_area_cm2: F64) -> Valve {
+  Valve {
+    open_area_cm2: spread(edit rng, least_area_cm2, 8.0),
+    leak_area_cm2: spread_or_zero(edit rng, 1e-4, 0.2),
+    opening_ms: spread(edit rng, 1.0, 100.0),
+    closing_ms: spread(edit rng, 1.0, 400.0),
+    cracking_mmhg: spread_or_zero(edit rng, 0.1, 20.0),
+    length_mm: spread(edit rng, 0.01, 50.0),
+  }
+}
+
+fn random_chamber(edit rng: Rng, least_air_ml: F64) -> Chamber {
+  Chamber {
+    air_ml: spread(edit rng, least_air_ml, 5000.0),
+    wall_ml_per_mmhg: spread(edit rng, 1e-5, 2.0),
+  }
+}
+
+// A wide inlet and some air in each chamber keep the water from boiling. Short valves and long time
+// steps are the hardest to solve.
+fn random_sound_rig(edit rng: Rng) -> Circuit {
+  Circuit {
+    fluid: Fluid {
+      density_g_per_ml: spread(edit rng, 1.0, 1.2),
+      viscosity_mpa_s: spread(edit rng, 0.7, 4.0),
+    },
+    beats_per_minute: spread(edit rng, 30.0, 200.0),
+    shape: :sine(stroke.Sine { systole: spread(edit rng, 0.2, 0.6) }),
+    stroke_ml: spread(edit rng, 5.0, 150.0),
+    reservoir_mmhg: spread_or_zero(edit rng, 1.0, 30.0),
+    inlet: random_valve(edit rng, 2.0),
+    pump: random_chamber(edit rng, 5.0),
+    valve: random_valve(edit rng, 0.3),
+    sections: List.filled_by(rng.between(1, 4), _ => Section {
+      chamber: random_chamber(edit rng, 1.0),
+      tube: Tube { length_mm: spread(edit rng, 1.0, 5000.0), bore_mm: spread(edit rng, 5.0, 60.0) },
+      resistance: spread_or_zero(edit rng, 0.01, 20.0),
+    }),
+    samples_per_beat: rng.between(100, 500),
+  }
+}
+
+test "the simulation doesn't give up on a sound rig" {
+  set_time_limit(120s)
+  var rng = random.stream(1, each(0..1000))
+  rig = random_sound_rig(edit rng)
+  var state = rig.at_rest()
+  for _ in 0..3 { expect rig.run_beat(edit state) succeeds }
+}
+
+// Air softens as it expands, so the first guess at each of these is far past a vacuum.
+test "a sudden pull on trapped air that stops short of boiling is solved" {
+  var rig = Circuit { ..plain_circuit(), pump: Chamber { air_ml: 1.0, wall_ml_per_mmhg: 1e-5 } }
+  rig.valve.leak_area_cm2 = 0.0
+  pressure = each(-500.0, -650.0, -712.0)
+  var state = rig.at_rest(), workspace = Workspace(state)
+  rig.step(edit state, edit workspace, rig.pump.stored_ml(pressure) - rig.pump.stored_ml(10.0))
+  expect state.pressures[1].is_near(pressure, 1e-6)
 }

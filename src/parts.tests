@@ -58,3 +58,21 @@ test "twice the absolute pressure halves the air, and stretches the wall" {
   expect chamber.stored_ml(760.0).is_near(500.0 + 76.0, 1e-9)
   expect chamber.compliance(100.0).is_near(chamber.stored_ml(100.5) - chamber.stored_ml(99.5), 1e-6)
 }
+
+// A wrong slope gives the same answers, but takes more rounds, and some rigs would run out of them.
+test "each flow line has the slope of its part's own curve" {
+  flow = each(5.0, 300.0, -300.0)
+  near = flow + 0.01
+  tube = Tube { length_mm: 2000.0, bore_mm: 10.0 }
+  is_valve = each(true, false)
+  lines = [steady(flow), FlowStep { ..steady(flow), guess: near }].map(step => {
+    if is_valve {
+      valve.flow_line(Fluid {}, 0.5, step)
+    } else {
+      tube.flow_line(Fluid {}, 0.1, step)
+    }
+  })
+
+  near_drop = (near - lines[1].at_no_drop) / lines[1].per_mmhg
+  expect lines[0].at(near_drop).is_near(near, 2e-5)
+}
