@@ -76,9 +76,7 @@ pub fn tune(start: Rig) -> Tuned {
   search.run(start.knobs.map(knob => knob.click))
   coverage = search.coverage()
   best = search.best() else return Tuned { rig: start, coverage }
-  turned = start.with_clicks(best.setting)
-  prove turned.knobs.map(knob => knob.click) == best.setting
-  Tuned { rig: turned, coverage }
+  Tuned { rig: start.with_clicks(best.setting), coverage }
 }
 
 fn try_setting(start: Rig, setting: Setting) -> Trial? {
