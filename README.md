@@ -89,11 +89,10 @@ values that are handed to the code that prints them.
   they don't show that a formula is the right one, or how much it rounds.
 - A knob is always at a position that its dial has, and any other position is refused. The search
   changes nothing but the knobs' positions, and `--as-set` changes none.
-- If the report says that every setting was tried, none that settles misses fewer targets than the
-  one chosen. Unless it also says that some were passed over, the rig settles at them all. On a
-  panel of any size, a miss says that some were passed over exactly when the search's record, from
-  which nothing is ever dropped, has a setting that didn't settle.
- exactly when the reading of its own quantity, rounded to two places, is
+- If the search says that it tried every setting, none that settles misses fewer targets than the
+  one chosen. Unless it also says that some were passed over, the rig settles at them all. What it
+  says goes with every miss that it ends in, and with no other report.
+- A target is marked as met exactly when the reading of its own quantity, rounded to two places, is
   within its tolerance.
 - The verdicts, measurements, volumes, waveforms and CSV are all for the settings in the report. A
   run that gets to its end exits with 0 if every verdict is met, and otherwise with 1.
@@ -107,15 +106,17 @@ values that are handed to the code that prints them.
 **Only tested**
 - The physics, against textbook formulas, and that no water is made or lost. It hasn't been
   compared with a real bench, so treat its settings as a place to start.
-- That those rounds are enough for a sound rig, on 1,000 random ones. Above about 20 atmospheres,
-  rounding can keep the solver from finishing a step.
+- That 100 rounds of the solver are enough for a sound rig, on 1,000 random ones. Above about 20
+  atmospheres, rounding can keep the solver from finishing a step.
 - That the rig file and `--set` are read rightly, and that each number and each knob's value reaches
   its own part of the rig.
-- The printing: that each number is on its own line or in its own column, and the charts.
+- The printing: that each number is on its own line or in its own column, the words under a miss,
+  and the charts.
 - The rest of the time step warning, and exit codes 2, 3 and 4.
 - That the search tries every setting before it reports a miss, if the unlocked knobs have at most
   500 combinations, and that it chooses the nearest of those with the fewest misses.
-- That it finds a setting on a larger panel, when there is one. On 2,000 random rigs with tight
-  targets that could be met, at 1,000 samples a beat, it misses in 1.
+- That a miss on a larger panel says whether any setting was passed over.
+- That the search finds a setting on such a panel, when there is one. On 2,000 random rigs with
+  tight targets that could be met, at 1,000 samples a beat, it misses in 1.
   `stet run slow/search_trial.stet` repeats that in about seven minutes, and fails if the figure has
   changed.
