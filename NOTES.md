@@ -45,7 +45,7 @@ There are none.
   unlocked knobs have at most 500 combinations or none is unlocked, and otherwise that there are too
   many. A second says that some were passed over, if the rig didn't settle, for any reason, at one
   that was tried, even the starting one. Neither comes with `--as-set`, or when no target is missed.
- to boil the water (47 mmHg absolute) counts as not settling.
+- A pressure low enough to boil the water (47 mmHg absolute) counts as not settling.
 - A rig whose steps can be solved is measured, if it settles. A step only counts as unsolvable after
   100 rounds of the solver, or if it has over a billion mmHg, or over a liter through the valve.
 - The time step warning comes when a measurement or a volume moves by over 2% and over 0.05, or the
