@@ -16,6 +16,10 @@ There are none.
 6. If the valve never seats, I'm told that its leakage wasn't measured.
 7. I'm only told that every setting was tried if it was, and a miss never hides that settings were
    passed over.
+8. Each condition of a series gives just what it would give alone from the same knob positions, and
+   all that's promised of one report holds for each.
+9. The summary never looks better than the reports. Every condition has its row, with its own
+   numbers, and no miss, warning, unmeasured leakage or failure to settle is left out.
 
 ## Other rules
 - The valve under test is the one that the piston ejects through (the aortic or pulmonary position).
@@ -60,3 +64,9 @@ There are none.
 - A knob's calibration has to rise or fall all the way. A knob has to set something, and may set
   several parts of one kind.
 - `--csv` replaces its file, but never the rig file.
+- A condition's field may be left out, but not null, and so may `conditions`. `"targets": []` gives a
+  condition no targets. Names that differ only in case are different names.
+- `--condition` still checks every condition in the file. It's refused if the file has none.
+- A series prints each report as it's ready, and saves the CSV after the summary. If any printing is
+  lost, it stops there with 4, and saves no CSV. That includes a closed pipe, as after `| head`, which
+  ends a single report quietly by SIGPIPE.
