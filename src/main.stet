@@ -2,14 +2,11 @@
 import cli
 import io
 import system
-import ./accuracy
 import ./knobs { Position }
-import ./readings
+import ./outcomes
 import ./report
 import ./rig { Rig }
-import ./settling { SettledBeat }
 import ./targets
-import ./tuning
 
 // Simulates a heart valve test rig, and finds the knob positions that meet its targets.
 data Options {
@@ -60,59 +57,47 @@ fn protect_rig_file(options: Options) {
   }
 }
 
-// Whether this is the beat that the rig settles to, at the settings in the report.
-spec fn is_at_reported_settings(beat: SettledBeat) -> Bool {
-  any report.settings(_, bench) returned _ {
-    bench.settle() returns settled and identical(beat, settled)
+fn save_csv(path: Path, text: Str) {
+  io.save_or_print(path, add => add(text)) catch e {
+    fail Failure { trouble: :output_lost, message: "{e}" }
   }
 }
 
-fn run(options: Options) -> u8 {
-  // There's one set of settings, and it's the rig as it was read, with only unlocked knobs turned.
-  claim report.settings.calls.size <= 1
-  claim before report.settings(was, bench) {
-    (any read_rig(_) returned given { identical(was, given) })
-      and rig.is_same_bench(bench, was)
-      and (not options.as_set or identical(bench, was))
+fn run_single(start: Rig, options: Options) -> u8 {
+  // The CSV and the exit code come from one run of this rig.
+  claim outcomes.run.calls.size <= 1
+  claim before outcomes.run(given, as_set) { identical(given, start) and as_set == options.as_set }
+  claim before report.samples_csv(beat) {
+    any outcomes.run(_, _) returned outcome { identical(beat, outcome.settled) }
   }
 
-  // Every number and verdict is for those settings.
-  claim before report.verdicts(shown, _) {
-    any report.settings(_, bench) returned _ {
-      bench.settle() returns settled
-        and identical(shown, targets.judge(bench.targets(), readings.measure(settled)))
-    }
-  }
-
-  // What's said of the search comes from the one that chose those settings.
-  claim before report.verdicts(_, coverage) {
-    if options.as_set {
-      coverage is none
-    } else {
-      any tuning.tune(_) returned search {
-        coverage == search.coverage
-          and any report.settings(_, bench) returned _ { identical(bench, search.rig) }
-      }
-    }
-  }
-
-  claim before report.measurements(beat, shown) {
-    is_at_reported_settings(beat) and identical(shown, readings.measure(beat))
-  }
-
-  claim before report.volumes(beat, shown) {
-    is_at_reported_settings(beat) and identical(shown, readings.measure(beat))
-  }
-
-  claim before report.waveforms(beat) { is_at_reported_settings(beat) }
-  claim before report.samples_csv(beat) { is_at_reported_settings(beat) }
-
-  // With no warning, a much shorter time step gives the same verdicts.
   claim if succeeds {
-    report.step_warning called or any report.settings(_, bench) returned _ {
-      bench.settle() returns settled
-        and accuracy.keeps_verdicts(settled, bench.max_beats(), bench.targets())
+    any report.verdicts(shown, _) returned _ {
+      result == if shown.all(verdict => verdict.is_met) { 0 } else { 1 }
     }
+  }
+
+  outcome = outcomes.run(start, options.as_set) catch e {
+    fail Failure { trouble: :unsettled, message: "the rig didn't settle: {e.message()}" }
+  }
+
+  io.with_stdout(add => add(outcome.report)) catch e {
+    fail Failure { trouble: :output_lost, message: "the report is incomplete: {e}" }
+  }
+
+  if options.csv is some(file) { save_csv(file.path(), report.samples_csv(outcome.settled)) }
+  if targets.count_missed(outcome.verdicts) == 0 { 0 } else { 1 }
+}
+
+fn run(options: Options) -> u8 {
+  // What's run is the rig as it was read.
+  claim run_single.calls.size <= 1
+  claim before run_single(start, asked) {
+    identical(asked, options) and any read_rig(_) returned given { identical(start, given) }
+  }
+
+  claim if succeeds {
+    any run_single(_, _) returned exit_code { result == exit_code }
   }
 
   // The only file that's written is the CSV, once it's been found not to be the rig file.
@@ -124,42 +109,9 @@ fn run(options: Options) -> u8 {
       and io.is_same_file(path, options.rig_file.path()) returned false
   }
 
-  claim if succeeds {
-    any report.verdicts(shown, _) returned _ {
-      result == if shown.all(verdict => verdict.is_met) { 0 } else { 1 }
-    }
-  }
-
   start = read_rig(options)
   protect_rig_file(options)
-  tuned: tuning.Tuned? = if options.as_set { none } else { tuning.tune(start) }
-  bench = tuned?.rig else start
-  settled = bench.settle() catch e {
-    fail Failure { trouble: :unsettled, message: "the rig didn't settle: {e.message()}" }
-  }
-
-  found = readings.measure(settled)
-  verdicts = targets.judge(bench.targets(), found)
-  var sections: List<Text> = [
-    report.settings(start, bench),
-    report.verdicts(verdicts, tuned?.coverage),
-    report.measurements(settled, found),
-    report.volumes(settled, found),
-    report.waveforms(settled),
-  ]
-  doubts = accuracy.doubts(settled, bench.max_beats(), bench.targets())
-  if not doubts.is_empty() { sections.insert(0, report.step_warning(doubts)) }
-  io.with_stdout(add => add(sections.join("\n"))) catch e {
-    fail Failure { trouble: :output_lost, message: "the report is incomplete: {e}" }
-  }
-
-  if options.csv is some(file) {
-    io.save_or_print(file.path(), add => add(report.samples_csv(settled))) catch e {
-      fail Failure { trouble: :output_lost, message: "{e}" }
-    }
-  }
-
-  if targets.count_missed(verdicts) == 0 { 0 } else { 1 }
+  run_single(start, options)
 }
 
 fn main() -> u8 {

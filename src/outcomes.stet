@@ -1,0 +1,83 @@
+// One run of a rig, from the search for its settings to the text of its report.
+import ./accuracy
+import ./readings
+import ./report
+import ./rig { Rig }
+import ./settling { SettledBeat }
+import ./targets { Verdict }
+import ./tuning
+
+pub data Outcome { report: Text, settled: SettledBeat, verdicts: List<Verdict> }
+
+// Whether this is the beat that the rig settles to, at the settings in the report.
+spec fn is_at_reported_settings(beat: SettledBeat) -> Bool {
+  any report.settings(_, bench) returned _ {
+    bench.settle() returns settled and identical(beat, settled)
+  }
+}
+
+// Fails if the rig doesn't settle. With `as_set`, it turns no knobs.
+pub fn run(start: Rig, as_set: Bool) -> Outcome {
+  // There's one set of settings, and it's the rig as it was given, with only unlocked knobs turned.
+  claim report.settings.calls.size <= 1
+  claim before report.settings(was, bench) {
+    identical(was, start)
+      and rig.is_same_bench(bench, was)
+      and (not as_set or identical(bench, was))
+  }
+
+  // Every number and verdict is for those settings.
+  claim before report.verdicts(shown, _) {
+    any report.settings(_, bench) returned _ {
+      bench.settle() returns settled
+        and identical(shown, targets.judge(bench.targets(), readings.measure(settled)))
+    }
+  }
+
+  // What's said of the search comes from the one that chose those settings.
+  claim before report.verdicts(_, coverage) {
+    if as_set {
+      coverage is none
+    } else {
+      any tuning.tune(_) returned search {
+        coverage == search.coverage
+          and any report.settings(_, bench) returned _ { identical(bench, search.rig) }
+      }
+    }
+  }
+
+  claim before report.measurements(beat, shown) {
+    is_at_reported_settings(beat) and identical(shown, readings.measure(beat))
+  }
+
+  claim before report.volumes(beat, shown) {
+    is_at_reported_settings(beat) and identical(shown, readings.measure(beat))
+  }
+
+  claim before report.waveforms(beat) { is_at_reported_settings(beat) }
+  claim if succeeds { is_at_reported_settings(result.settled) }
+
+  // With no warning, a much shorter time step gives the same verdicts.
+  claim if succeeds {
+    report.step_warning called or any report.settings(_, bench) returned _ {
+      bench.settle() returns settled
+        and accuracy.keeps_verdicts(settled, bench.max_beats(), bench.targets())
+    }
+  }
+
+  tuned: tuning.Tuned? = if as_set { none } else { tuning.tune(start) }
+  bench = tuned?.rig else start
+  settled = bench.settle()
+  found = readings.measure(settled)
+  verdicts = targets.judge(bench.targets(), found)
+  var sections: List<Text> = [
+    report.settings(start, bench),
+    report.verdicts(verdicts, tuned?.coverage),
+    report.measurements(settled, found),
+    report.volumes(settled, found),
+    report.waveforms(settled),
+  ]
+  doubts = accuracy.doubts(settled, bench.max_beats(), bench.targets())
+  if not doubts.is_empty() { sections.insert(0, report.step_warning(doubts)) }
+  Outcome { report: sections.join("\n"), settled, verdicts }
+}
