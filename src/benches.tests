@@ -36,3 +36,8 @@ pub fn aortic_file(changes: [(Str, Str)] = []) -> Text {
 
   text
 }
+
+// The same, with `conditions` as the items of its list of conditions.
+pub fn series_file(conditions: Str, changes: [(Str, Str)] = []) -> Text {
+  aortic_file(changes).replace(`"piston":`, "\"conditions\": [{conditions}], \"piston\":")
+}

@@ -14,10 +14,14 @@ data Options {
   as_set: Bool,       // measure the rig as it's set, and turn no knobs
   moves: List<Text>,  // put a knob at a position first
   csv: cli.File?,     // save every sample of the measured beat
+  condition: Text?,   // run only this one of the file's conditions
 }
 
 Options is cli.Cli {
-  rig_file as "RIG", moves as "--set KNOB=POSITION", csv as "--csv FILE"
+  rig_file as "RIG",
+  moves as "--set KNOB=POSITION",
+  csv as "--csv FILE",
+  condition as "--condition NAME"
 }
 
 table Trouble | exit_code: u8 {
@@ -41,7 +45,10 @@ fn read_rig(options: Options) -> Rig {
     bench.set(name, position) catch e { fail Failure { trouble: :bad_input, message: e.message } }
   }
 
-  bench
+  wanted = options.condition else return bench
+  condition = bench.conditions().first_where(condition => condition.name == wanted)
+    else fail Failure { trouble: :bad_input, message: "there's no condition named {wanted}" }
+  bench.under(condition)
 }
 
 fn read_position(digits: Str?) -> Position? { Position.of(try knobs.Number.read(try digits)) }

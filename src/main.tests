@@ -1,6 +1,6 @@
 // These tests run the real main on a simulated machine.
 import server/scenarios { CommandResult, read_file, run_command, write_file }
-import ./benches { aortic_file }
+import ./benches { aortic_file, series_file }
 
 // Puts the example in rig.json with these changes.
 fn with_example(changes: [(Str, Str)], scene: fn()) {
@@ -373,5 +373,58 @@ test "a rig whose steps take many rounds to solve is measured" with scenarios {
         diastolic pressure   80.00  2.00  142.84  mmHg   MISSED: 62.84 too high
         cardiac output        5.00  0.10    8.82  L/min  MISSED: 3.82 too high
       """
+  })
+}
+
+// Puts the example in rig.json with these conditions and changes.
+fn with_series(conditions: [Str], changes: [(Str, Str)], scene: fn()) {
+  file = series_file(conditions.join(", "), changes)
+  scenarios.run(main, autostart: false, files: [("rig.json", file)], scene)
+}
+
+const normal = `{"name": "normal"}`
+const fast = `{"name": "fast_120", "beats_per_minute": 120, "shape": {"systole": 0.5}}`
+const too_fast = `{"name": "too-fast", "beats_per_minute": 10000, "samples_per_beat": 500}`
+const quick: (Str, Str) = (`"inlet"`, `"samples_per_beat": 200, "max_beats": 40, "inlet"`)
+
+// Each of those, with the changes that make a plain rig file of it.
+const plain_forms: List<(Str, List<(Str, Str)>)> = [
+  (normal, [quick]),
+  (fast, [quick, (`minute": 70`, `minute": 120`), ("0.35", "0.5")]),
+  (too_fast, [quick, (`minute": 70`, `minute": 10000`), (`beat": 200`, `beat": 500`)]),
+]
+
+fn name_of(condition: Str) -> Str { condition.split('"').get(3) else panic("its name is first") }
+
+test "--condition gives the report, CSV and exit code of a plain rig file" with scenarios {
+  (condition, changes) = plain_forms[each(0..plain_forms.size)]
+  flags = each("--set air=7", "--as-set")
+  with_series(plain_forms.map(form => form.0), [quick], () => {
+    write_file("plain.json", aortic_file(changes))
+    expect run_command("rig.json --condition {name_of(condition)} {flags} --csv one.csv")
+      == run_command("plain.json {flags} --csv plain.csv")
+    expect read_file("one.csv") == read_file("plain.csv")
+  })
+}
+
+test "--condition needs a name that the file has" with scenarios {
+  with_series([normal, fast], [], () => {
+    write_file("plain.json", aortic_file())
+    for (file, name) in [("rig", "sleep"), ("rig", "Normal"), ("plain", "normal")] {
+      expect run_command("{file}.json --condition {name}")
+        == refused(2, "there's no condition named {name}")
+    }
+  })
+}
+
+test "a mistake in any condition is refused before a report is printed" with scenarios {
+  conditions = [
+    normal,
+    `{"name": "exercise", "beats_per_minute": 120}`,
+    `{"name": "exercise", "beats_per_minute": 150}`,
+  ]
+  with_series(conditions, [], () => {
+    expect run_command(each("rig.json", "rig.json --condition normal"))
+      == refused(2, "two conditions are named exercise")
   })
 }

@@ -26,6 +26,21 @@ data Section {
 
 data KnobEntry { at: Position, dial: format.Flat<Dial> }
 
+type ConditionName = Text
+  where is_condition_name(it),
+    "must be ASCII letters, digits, '.', '-' and '_', and start with a letter or a digit"
+
+// One test of a series. Each field that it has replaces the rig's own.
+pub data Condition {
+  name: ConditionName,
+  beats_per_minute: Rate? = none,
+  shape: stroke.Shape? = none,
+  targets: Targets? = none,
+  samples_per_beat: SamplesPerBeat? = none,
+}
+
+type Conditions = List<Condition> where it.size > 0, "needs at least one condition"
+
 data RigFile {
   fluid: Fluid = Fluid {},
   piston: Piston,
@@ -38,10 +53,12 @@ data RigFile {
   targets: Targets = [],
   samples_per_beat: SamplesPerBeat = 4000,
   max_beats: BeatCount = 500,
+  conditions: Conditions? = none,
 }
 
 Amount is Json { tag = :untagged }
-RigFile is Json
+Condition is Json { null_is_none = false }
+RigFile is Json { null_is_none = false }
 
 // Every amount in `file` names a knob that exists, and is in range at all of that knob's positions.
 pub type Rig { file: RigFile, pub readonly knobs: List<Knob> }
@@ -70,6 +87,15 @@ pub fn parse(text: Str) -> Rig {
   uses = file.uses()
   for use in uses { use.check(knobs) }
   for knob in knobs { check_driven(knob.dial.name, uses) }
+  var names = Set<Text>()
+  for condition in file.conditions else [] {
+    if names.has(condition.name) {
+      fail Invalid { message: "two conditions are named {condition.name}" }
+    }
+
+    names.add(condition.name)
+  }
+
   Rig { file, knobs }
 }
 
@@ -100,6 +126,40 @@ pub fn Rig.with_clicks(self, clicks: [Int]) -> Rig {
   var turned = @knobs
   for i, edit knob in turned { knob.turn_to(clicks[i]) }
   Rig { file: @file, knobs: turned }
+}
+
+// There are none in a plain rig file.
+pub fn Rig.conditions(self) -> [Condition] { @file.conditions else [] }
+
+// Whether `plain` has each field that the condition gives, and all else from `whole`.
+pub spec fn is_under(plain: Rig, whole: Rig, condition: Condition) -> Bool {
+  (file, own) = (plain.file, whole.file)
+  identical(plain.knobs, whole.knobs)
+    and identical(
+      file.piston.beats_per_minute,
+      condition.beats_per_minute else own.piston.beats_per_minute,
+    )
+    and identical(file.piston.shape, condition.shape else own.piston.shape)
+    and identical(file.piston.stroke_ml, own.piston.stroke_ml)
+    and identical(file, RigFile {
+      ..own,
+      piston: file.piston,
+      targets: condition.targets else own.targets,
+      samples_per_beat: condition.samples_per_beat else own.samples_per_beat,
+      conditions: none,
+    })
+}
+
+// The plain rig that a condition stands for, with the knobs where they are now.
+pub fn Rig.under(self, condition: Condition) -> Rig {
+  claim is_under(result, self, condition)
+
+  var file = RigFile { ..@file, conditions: none }
+  if condition.beats_per_minute is some(rate) { file.piston.beats_per_minute = rate }
+  if condition.shape is some(shape) { file.piston.shape = shape }
+  if condition.targets is some(wanted) { file.targets = wanted }
+  if condition.samples_per_beat is some(count) { file.samples_per_beat = count }
+  Rig { file, knobs: @knobs }
 }
 
 // The unit of a knob's value.
@@ -152,6 +212,12 @@ fn Rig.value(self, amount: Amount) -> F64 {
     :fixed(number) => number.float() else panic("parse read every number")
     :knob(name) => @knobs[find_knob(@knobs, name) else panic("parse found every knob")].value()
   }
+}
+
+fn is_condition_name(name: Str) -> Bool {
+  name.bytes.first() is some(first)
+    and (first.is_letter() or first.is_digit())
+    and name.bytes.all(byte => byte.is_letter() or byte.is_digit() or byte is '.' | '-' | '_')
 }
 
 fn find_knob(all: [Knob], name: Str) -> Size? { all.find_where(knob => knob.dial.name == name) }

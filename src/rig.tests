@@ -1,4 +1,4 @@
-import ./benches { aortic_file }
+import ./benches { aortic_file, series_file }
 
 fn refusal(from: Str, to: Str) -> Text {
   _ = parse(aortic_file([(from, to)])) catch e { return e.message }
@@ -121,4 +121,83 @@ test "each limit is exact, and a number with too many places isn't rounded to fi
     ("[130, 130]", "[1000000000, 130]", "[1000000001, 130]"),
   )
   expect refusal(from, allowed) == "accepted" and refusal(from, refused) != "accepted"
+}
+
+fn series_refusal(conditions: Str) -> Text {
+  _ = parse(series_file(conditions)) catch e { return e.message }
+  "accepted"
+}
+
+test "a condition is the rig that has its fields written in place of the rig's own" {
+  (field, from, to) = each(
+    (`"beats_per_minute": 45.5`, `minute": 70`, `minute": 45.5`),
+    (`"shape": [[0, 0], [0.4, 1], [1, 0]]`, `{ "systole": 0.35 }`, "[[0, 0], [0.4, 1], [1, 0]]"),
+    (`"samples_per_beat": 4000`, "777", "4000"),
+  )
+  own_samples: (Str, Str) = (`"inlet"`, `"samples_per_beat": 777, "inlet"`)
+  whole = parse(series_file("\{\"name\": \"a\", {field}}, \{\"name\": \"b\"}", [own_samples]))
+  [changed, same] = whole.conditions().map(one => whole.under(one)) else panic("there are two")
+  expect changed.circuit() == parse(aortic_file([own_samples, (from, to)])).circuit()
+  expect same.circuit() == whole.circuit()
+  expect changed.targets() == whole.targets() and changed.conditions().is_empty()
+}
+
+test "a condition's targets replace all of the rig's, even if it has none" {
+  whole = parse(
+    series_file(
+      `{"name": "a", "targets": [{"of": "mean_mmhg", "value": 100, "tolerance": 2}]},`
+        + `{"name": "b", "targets": []}`
+    )
+  )
+  expect whole.under(whole.conditions()[0]).targets()
+    == [Target { of: :mean_mmhg, value: 100, tolerance: 2 }]
+  expect whole.under(whole.conditions()[1]).targets().is_empty()
+}
+
+test "a condition's name has only the allowed characters, and is its own" {
+  for name in ["a", "7", "Z9.-_"] {
+    expect series_refusal("\{\"name\": \"{name}\"}") == "accepted"
+  }
+
+  for name in ["", ".a", "-a", "_a", "a b", "a,b", "a/b", "é", "aé", `a\n`] {
+    expect series_refusal("\{\"name\": \"{name}\"}")
+      == `line 2: "conditions[0].name": must be ASCII letters, digits, '.', '-' and '_', `
+        + "and start with a letter or a digit"
+  }
+
+  expect series_refusal(`{"name": "a"}, {"name": "A"}`) == "accepted"
+  expect series_refusal(`{"name": "a"}, {"name": "b"}, {"name": "a"}`)
+    == "two conditions are named a"
+  expect series_refusal(`{}`).contains("name")
+}
+
+test "a mistake in a condition is refused as it would be in the rig, and named" {
+  target = `{"of": "mean_mmhg", "value": 100, "tolerance": 2}`
+  mistakes: List<(Str, Text)> = [
+    ("beats_per_minute", "0"),
+    ("beats_per_minute", "10000.1"),
+    ("beats_per_minute", "null"),
+    ("samples_per_beat", "99"),
+    ("samples_per_beat", "1000001"),
+    ("samples_per_beat", "null"),
+    ("shape", `{"systole": 1}`),
+    ("shape", "[[0, 0], [1, 0]]"),
+    ("shape", "null"),
+    ("targets", "[{target}, {target}]"),
+    ("targets", "null"),
+  ]
+  for (field, value) in mistakes {
+    message = series_refusal("\{\"name\": \"a\"}, \{\"name\": \"b\", \"{field}\": {value}}")
+    expect message.contains("conditions[1]") and message.contains(field)
+  }
+
+  // As elsewhere in the file, a field that doesn't belong is given by its place.
+  expect series_refusal(`{"name": "a", "max_beats": 40}`)
+    == `line 2: "conditions[0]": line 2: the name at column 32 isn't allowed here`
+}
+
+test "a list of conditions can't be empty or null, though a knob's step may still be null" {
+  expect series_refusal("") == `line 2: "conditions": needs at least one condition`
+  expect refusal(`"inlet"`, `"conditions": null, "inlet"`).contains("conditions")
+  expect refusal(`"step": 0.1`, `"step": null`) == "accepted"
 }
