@@ -6,6 +6,7 @@ import ./knobs { Position }
 import ./outcomes
 import ./report
 import ./rig { Rig }
+import ./series { Series }
 import ./targets
 
 // Simulates a heart valve test rig, and finds the knob positions that meet its targets.
@@ -64,6 +65,15 @@ fn protect_rig_file(options: Options) {
   }
 }
 
+fn lost_report(cause: io.Error) -> Failure {
+  Failure { trouble: :output_lost, message: "the report is incomplete: {cause}" }
+}
+
+// Unlike `io.with_stdout`, this fails if a pipe's reader leaves partway through a series.
+fn print_part(text: Str) {
+  io.write_stdout(text) catch e { fail lost_report(e) }
+}
+
 fn save_csv(path: Path, text: Str) {
   io.save_or_print(path, add => add(text)) catch e {
     fail Failure { trouble: :output_lost, message: "{e}" }
@@ -88,23 +98,46 @@ fn run_single(start: Rig, options: Options) -> u8 {
     fail Failure { trouble: :unsettled, message: "the rig didn't settle: {e.message()}" }
   }
 
-  io.with_stdout(add => add(outcome.report)) catch e {
-    fail Failure { trouble: :output_lost, message: "the report is incomplete: {e}" }
-  }
-
+  io.with_stdout(add => add(outcome.report)) catch e { fail lost_report(e) }
   if options.csv is some(file) { save_csv(file.path(), report.samples_csv(outcome.settled)) }
   if targets.count_missed(outcome.verdicts) == 0 { 0 } else { 1 }
 }
 
+fn run_series(start: Rig, options: Options) -> u8 {
+  conditions = start.conditions()
+  var progress = Series(start, options.as_set), exit_code: u8 = 0
+  for index, condition in conditions {
+    print_part("Condition {index + 1} of {conditions.size}: {condition.name}\n\n")
+    outcome = progress.run_next() catch e {
+      print_part("NOT SETTLED: {e.message()}\n\n")
+      message = "condition {condition.name}: the rig didn't settle: {e.message()}"
+      Log.line("valvebench: {system.unquoted_line(message)}")
+      exit_code = Trouble.unsettled.exit_code
+      continue
+    }
+
+    print_part("{outcome.report}\n")
+    if targets.count_missed(outcome.verdicts) > 0 { exit_code = max(exit_code, 1) }
+  }
+
+  exit_code
+}
+
 fn run(options: Options) -> u8 {
   // What's run is the rig as it was read.
-  claim run_single.calls.size <= 1
+  claim run_single.calls.size + run_series.calls.size <= 1
   claim before run_single(start, asked) {
     identical(asked, options) and any read_rig(_) returned given { identical(start, given) }
   }
 
+  claim before run_single(start, _) { start.conditions().is_empty() }
+  claim before run_series(start, asked) {
+    identical(asked, options) and any read_rig(_) returned given { identical(start, given) }
+  }
+
   claim if succeeds {
-    any run_single(_, _) returned exit_code { result == exit_code }
+    (any run_single(_, _) returned exit_code { result == exit_code })
+      or any run_series(_, _) returned exit_code { result == exit_code }
   }
 
   // The only file that's written is the CSV, once it's been found not to be the rig file.
@@ -118,7 +151,11 @@ fn run(options: Options) -> u8 {
 
   start = read_rig(options)
   protect_rig_file(options)
-  run_single(start, options)
+  if start.conditions().is_empty() {
+    run_single(start, options)
+  } else {
+    run_series(start, options)
+  }
 }
 
 fn main() -> u8 {

@@ -1,5 +1,5 @@
 // These tests run the real main on a simulated machine.
-import server/scenarios { CommandResult, read_file, run_command, write_file }
+import server/scenarios { CommandResult, read_file, run_command, start_command, write_file }
 import ./benches { aortic_file, series_file }
 
 // Puts the example in rig.json with these changes.
@@ -426,5 +426,62 @@ test "a mistake in any condition is refused before a report is printed" with sce
   with_series(conditions, [], () => {
     expect run_command(each("rig.json", "rig.json --condition normal"))
       == refused(2, "two conditions are named exercise")
+  })
+}
+
+const knob_names: List<Str> = ["stroke", "air", "resistance"]
+
+// This is what a technician did before there were series: a plain rig file for each condition, with
+// the printed positions carried forward by --set.
+test "a series gives what running each condition by hand does" with scenarios {
+  set_time_limit(120s)
+  order = each([0, 1, 2], [1, 2, 0], [2, 0, 1], [0, 2, 1])
+  forms = order.map(index => plain_forms[index])
+  flag = each("", "--as-set")
+  var changes = List<(Str, Str)>()
+  if each(false, true) { changes.push(lock_air) }  // This makes the fast condition miss.
+  with_series(forms.map(form => form.0), changes + [quick], () => {
+    var moves = "--set air=7", reports = "", errors = "", exit_code = 0
+    for index, (condition, own_changes) in forms {
+      write_file("plain.json", aortic_file(changes + own_changes))
+      alone = run_command("plain.json {flag} {moves}")
+      reports.add("Condition {index + 1} of 3: {name_of(condition)}\n\n")
+      exit_code = max(exit_code, alone.exit_code)
+      if alone.stderr.strip_prefix("valvebench: the rig didn't settle: ") is some(reason) {
+        reports.add("NOT SETTLED: {reason}\n")
+        errors.add("valvebench: condition {name_of(condition)}: the rig didn't settle: {reason}")
+        continue
+      }
+
+      reports.add("{alone.stdout}\n")
+      moves = knob_names.map(knob => "--set {knob}={row(alone.stdout, knob)[0]}").join(" ")
+    }
+
+    expect run_command("rig.json {flag} --set air=7")
+      == CommandResult { exit_code, stdout: reports, stderr: errors }
+  })
+}
+
+test "a series exits with its worst condition's code, wherever that comes" with scenarios {
+  free = `{"name": "free", "targets": []}`
+  cases: List<(List<Str>, Int)> = [
+    ([free], 0),
+    ([free, normal], 1),
+    ([normal, free], 1),
+    ([too_fast, normal, free], 3),
+    ([free, normal, too_fast], 3),
+  ]
+  (conditions, exit_code) = cases[each(0..cases.size)]
+  with_series(conditions, [quick], () => {
+    expect run_command("rig.json --as-set").exit_code == exit_code
+  })
+}
+
+test "a series whose output is lost exits with 4, even if a condition doesn't settle"
+    with scenarios {
+  with_series([too_fast, normal], [quick], () => {
+    process = start_command("rig.json --as-set")
+    process.close_output()
+    expect process.wait_for_exit(10s) == 4
   })
 }

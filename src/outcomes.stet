@@ -1,5 +1,6 @@
 // One run of a rig, from the search for its settings to the text of its report.
 import ./accuracy
+import ./knobs { Knob }
 import ./readings
 import ./report
 import ./rig { Rig }
@@ -7,7 +8,7 @@ import ./settling { SettledBeat }
 import ./targets { Verdict }
 import ./tuning
 
-pub data Outcome { report: Text, settled: SettledBeat, verdicts: List<Verdict> }
+pub data Outcome { report: Text, settled: SettledBeat, knobs: List<Knob>, verdicts: List<Verdict> }
 
 // Whether this is the beat that the rig settles to, at the settings in the report.
 spec fn is_at_reported_settings(beat: SettledBeat) -> Bool {
@@ -79,5 +80,5 @@ pub fn run(start: Rig, as_set: Bool) -> Outcome {
   ]
   doubts = accuracy.doubts(settled, bench.max_beats(), bench.targets())
   if not doubts.is_empty() { sections.insert(0, report.step_warning(doubts)) }
-  Outcome { report: sections.join("\n"), settled, verdicts }
+  Outcome { report: sections.join("\n"), settled, knobs: bench.knobs, verdicts }
 }
