@@ -7,7 +7,7 @@ import ./outcomes
 import ./report
 import ./rig { Rig }
 import ./series { Series }
-import ./targets
+import ./summary { Row }
 
 // Simulates a heart valve test rig, and finds the knob positions that meet its targets.
 data Options {
@@ -100,27 +100,31 @@ fn run_single(start: Rig, options: Options) -> u8 {
 
   io.with_stdout(add => add(outcome.report)) catch e { fail lost_report(e) }
   if options.csv is some(file) { save_csv(file.path(), report.samples_csv(outcome.settled)) }
-  if targets.count_missed(outcome.verdicts) == 0 { 0 } else { 1 }
+  if outcome.findings.has_miss() { 1 } else { 0 }
+}
+
+fn series_exit_code(rows: [Row]) -> u8 {
+  if rows.any(row => row.findings is none) { return Trouble.unsettled.exit_code }
+  if rows.any(row => row.findings is some(findings) and findings.has_miss()) { 1 } else { 0 }
 }
 
 fn run_series(start: Rig, options: Options) -> u8 {
   conditions = start.conditions()
-  var progress = Series(start, options.as_set), exit_code: u8 = 0
+  var progress = Series(start, options.as_set)
   for index, condition in conditions {
     print_part("Condition {index + 1} of {conditions.size}: {condition.name}\n\n")
     outcome = progress.run_next() catch e {
       print_part("NOT SETTLED: {e.message()}\n\n")
       message = "condition {condition.name}: the rig didn't settle: {e.message()}"
       Log.line("valvebench: {system.unquoted_line(message)}")
-      exit_code = Trouble.unsettled.exit_code
       continue
     }
 
     print_part("{outcome.report}\n")
-    if targets.count_missed(outcome.verdicts) > 0 { exit_code = max(exit_code, 1) }
   }
 
-  exit_code
+  print_part(summary.text(start.knobs, progress.rows))
+  series_exit_code(progress.rows)
 }
 
 fn run(options: Options) -> u8 {

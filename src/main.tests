@@ -431,6 +431,29 @@ test "a mistake in any condition is refused before a report is printed" with sce
 
 const knob_names: List<Str> = ["stroke", "air", "resistance"]
 
+// The words of a summary's row after the name, copied from a report as a technician would.
+fn copied_row(output: Str) -> Text {
+  var cells = knob_names.map(knob => row(output, knob)[0])
+  measured = output.cut_text("Measurements").1 else panic("there's a report")
+  labels: List<Str> = [
+    "cardiac output",
+    "mean pressure drop",
+    "effective orifice area",
+    "forward",
+    "closing",
+    "leakage",
+    "regurgitant fraction",
+  ]
+  for label in labels {
+    words = row(measured, label)
+    cells.push(if words.has("MEASURED:") { "NOT MEASURED" } else { words[0] })
+  }
+
+  verdict = (section(output, "Targets") else panic("there's a report")).lines()[0]
+  warning = if output.starts_with("WARNING") { ", time step warning" } else { "" }
+  "{cells.join(" ")} {verdict.trim_prefix("Targets: ").trim_prefix("all ")}{warning}"
+}
+
 // This is what a technician did before there were series: a plain rig file for each condition, with
 // the printed positions carried forward by --set.
 test "a series gives what running each condition by hand does" with scenarios {
@@ -441,7 +464,7 @@ test "a series gives what running each condition by hand does" with scenarios {
   var changes = List<(Str, Str)>()
   if each(false, true) { changes.push(lock_air) }  // This makes the fast condition miss.
   with_series(forms.map(form => form.0), changes + [quick], () => {
-    var moves = "--set air=7", reports = "", errors = "", exit_code = 0
+    var moves = "--set air=7", reports = "", errors = "", exit_code = 0, rows = List<Text>()
     for index, (condition, own_changes) in forms {
       write_file("plain.json", aortic_file(changes + own_changes))
       alone = run_command("plain.json {flag} {moves}")
@@ -450,15 +473,19 @@ test "a series gives what running each condition by hand does" with scenarios {
       if alone.stderr.strip_prefix("valvebench: the rig didn't settle: ") is some(reason) {
         reports.add("NOT SETTLED: {reason}\n")
         errors.add("valvebench: condition {name_of(condition)}: the rig didn't settle: {reason}")
+        rows.push("{name_of(condition)} {"- ".repeat(10)}NOT SETTLED")
         continue
       }
 
       reports.add("{alone.stdout}\n")
+      rows.push("{name_of(condition)} {copied_row(alone.stdout)}")
       moves = knob_names.map(knob => "--set {knob}={row(alone.stdout, knob)[0]}").join(" ")
     }
 
-    expect run_command("rig.json {flag} --set air=7")
-      == CommandResult { exit_code, stdout: reports, stderr: errors }
+    ran = run_command("rig.json {flag} --set air=7")
+    ending = section(ran.stdout, "Summary") else panic("there's a summary")
+    expect ran == CommandResult { exit_code, stdout: reports + ending, stderr: errors }
+    expect ending.lines()[2..].map(line => line.words().list().join(" ")) == rows
   })
 }
 
@@ -483,5 +510,100 @@ test "a series whose output is lost exits with 4, even if a condition doesn't se
     process = start_command("rig.json --as-set")
     process.close_output()
     expect process.wait_for_exit(10s) == 4
+  })
+}
+
+test "a series goes on from settings that missed, and its summary has each miss and warning"
+    with scenarios {
+  set_time_limit(120s)
+  conditions: List<Text> = [
+    `{"name": "low-60.40", "targets": [{"of": "systolic_mmhg", "value": 60, "tolerance": 2},`
+      + `{"of": "diastolic_mmhg", "value": 40, "tolerance": 2},`
+      + `{"of": "output_l_per_min", "value": 5, "tolerance": 0.1}]}`,
+    `{"name": "mean", "shape": [[0, 0], [0.35, 1], [0.7, 0.3], [1, 0]], "samples_per_beat": 4000,`
+      + `"targets": [{"of": "mean_mmhg", "value": 100, "tolerance": 2},`
+      + `{"of": "output_l_per_min", "value": 5, "tolerance": 0.1}]}`,
+    `{"name": "Mean", "targets": []}`,
+  ]
+  with_series(
+    [conditions.join(",")],
+    [lock_air, (`"inlet"`, `"samples_per_beat": 1000, "inlet"`)],
+    () => {
+      ran = run_command("rig.json --set air=7")
+      expect ran.exit_code == 1
+      expect ran.stdout.contains("  stroke            81  81 mL stroke     turn from 78\n")
+      expect section(ran.stdout, "Summary") == """
+        Summary
+          condition  stroke  air  resistance  L/min  mean drop  area cm2  forward mL  closing mL  leakage mL  regurg %  result
+          low-60.40      78    7         1.2   4.93      13.19      1.72       75.78        4.10        1.24      7.04  1 of 3 MISSED, time step warning
+          mean           81    7         5.3   4.99      14.37      1.71       76.42        2.62        2.53      6.75  met
+          Mean           81    7         5.3   4.91      14.68      1.73       76.43        3.95        2.32      8.21  no targets, time step warning
+
+        """
+    },
+  )
+}
+
+test "a condition that doesn't settle turns no knob, and the series goes on" with scenarios {
+  set_time_limit(120s)
+  too_much = `{"name": "20L", "samples_per_beat": 500,`
+    + `"targets": [{"of": "output_l_per_min", "value": 20, "tolerance": 0.1}]}`
+  with_series([normal, too_fast, too_much], [(`"inlet"`, `"max_beats": 40, "inlet"`)], () => {
+    ran = run_command("rig.json")
+    reason = "the beats were still changing after 40 of them; raise max_beats or samples_per_beat"
+    expect ran.exit_code == 3
+    expect ran.stderr == "valvebench: condition too-fast: the rig didn't settle: {reason}\n"
+    expect ran.stdout.contains(
+      "\n\nCondition 2 of 3: too-fast\n\nNOT SETTLED: {reason}\n\nCondition 3 of 3: 20L\n\n"
+    )
+    expect ran.stdout.contains("  stroke           130  130 mL stroke  turn from 82\n")
+    expect section(ran.stdout, "Summary") == """
+      Summary
+        condition  stroke  air  resistance  L/min  mean drop  area cm2  forward mL  closing mL  leakage mL  regurg %  result
+        normal         82    7         5.2   4.99      15.40      1.72       77.52        3.88        2.32      8.00  met
+        too-fast        -    -           -      -          -         -           -           -           -         -  NOT SETTLED
+        20L           130    1           0   8.89      17.73      1.76      131.03        4.01        0.06      3.11  1 of 1 MISSED, time step warning
+
+      """
+  })
+}
+
+test "the summary gives no number for a leakage that wasn't measured" with scenarios {
+  conditions = [
+    `{"name": "45", "beats_per_minute": 45, "targets": []}`,
+    `{"name": "200", "beats_per_minute": 200, "shape": {"systole": 0.6}}`,
+  ]
+  with_series(conditions, [(`"closing_ms": 50`, `"closing_ms": 150`)], () => {
+    ran = run_command("rig.json --as-set --set stroke=40")
+    expect ran.exit_code == 1
+    expect section(ran.stdout, "Summary") == """
+      Summary
+        condition  stroke  air  resistance  L/min  mean drop  area cm2  forward mL  closing mL    leakage mL  regurg %  result
+        45             40    3           3   0.99       1.08      1.63       38.33       16.38  NOT MEASURED     42.74  no targets, time step warning
+        200            40    3           3   6.16      12.49      1.60       37.64        6.45          0.37     18.12  3 of 3 MISSED
+
+      """
+  })
+}
+
+test "the summary says none for a reading that the report lacks, and needs no knobs"
+    with scenarios {
+  example = series_file(`{"name": "stuck"}`, [
+    (`"stroke_ml": "stroke"`, `"stroke_ml": 20`),
+    (`"leak_area_cm2": 0.01`, `"leak_area_cm2": 0, "cracking_mmhg": 1000000`),
+    (`"air_ml": "air"`, `"air_ml": 1400`),
+    (`: "resistance"`, ": 1"),
+  ])
+  (before, some(after)) = example.cut_text(`"targets"`) else panic("the example has targets")
+  file = before.cut_text(`"knobs"`).0 + `"targets"` + after
+  scenarios.run(main, autostart: false, files: [("rig.json", file)], () => {
+    ran = run_command("rig.json")
+    expect ran.exit_code == 1
+    expect section(ran.stdout, "Summary") == """
+      Summary
+        condition  L/min  mean drop  area cm2  forward mL  closing mL  leakage mL  regurg %  result
+        stuck       0.00       none      none        0.00        0.00        0.00      none  3 of 3 MISSED
+
+      """
   })
 }

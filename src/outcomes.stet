@@ -1,14 +1,24 @@
 // One run of a rig, from the search for its settings to the text of its report.
 import ./accuracy
 import ./knobs { Knob }
-import ./readings
+import ./phases
+import ./readings { Readings }
 import ./report
 import ./rig { Rig }
 import ./settling { SettledBeat }
 import ./targets { Verdict }
 import ./tuning
 
-pub data Outcome { report: Text, settled: SettledBeat, knobs: List<Knob>, verdicts: List<Verdict> }
+// What a report says, without the beat's samples, which are too many to keep through a series.
+pub data Findings {
+  knobs: List<Knob>,
+  readings: Readings,
+  verdicts: List<Verdict>,
+  never_seats: Bool,
+  has_warning: Bool,
+}
+
+pub data Outcome { report: Text, settled: SettledBeat, findings: Findings }
 
 // Whether this is the beat that the rig settles to, at the settings in the report.
 spec fn is_at_reported_settings(beat: SettledBeat) -> Bool {
@@ -80,5 +90,15 @@ pub fn run(start: Rig, as_set: Bool) -> Outcome {
   ]
   doubts = accuracy.doubts(settled, bench.max_beats(), bench.targets())
   if not doubts.is_empty() { sections.insert(0, report.step_warning(doubts)) }
-  Outcome { report: sections.join("\n"), settled, knobs: bench.knobs, verdicts }
+  findings = Findings {
+    knobs: bench.knobs,
+    readings: found,
+    verdicts,
+    never_seats: phases.never_seats(settled.beat.samples),
+    has_warning: not doubts.is_empty(),
+  }
+
+  Outcome { report: sections.join("\n"), settled, findings }
 }
+
+pub fn Findings.has_miss(self) -> Bool { targets.count_missed(@verdicts) > 0 }

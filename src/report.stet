@@ -190,12 +190,12 @@ fn volume_row(name: Str, tally: Tally, direction: F64, step_ms: F64) -> List<Tex
   ]
 }
 
-fn section(title: Str, body: Str) -> Text {
+pub fn section(title: Str, body: Str) -> Text {
   "{title}\n" + body.lines().map(line => "  {line.trim_end()}\n").join("")
 }
 
 // This rounds as a verdict does, so that the two always show the same number.
-fn figure(reading: F64) -> Text { targets.figure(reading).text() }
+pub fn figure(reading: F64) -> Text { targets.figure(reading).text() }
 
 // Adding 0 turns a rounded -0 into 0.
 pub fn fixed(value: F64, places: Int) -> Text { (value.round_to(places) + 0.0).to_fixed(places) }
