@@ -110,7 +110,7 @@ fn series_exit_code(rows: [Row]) -> u8 {
 
 fn run_series(start: Rig, options: Options) -> u8 {
   conditions = start.conditions()
-  var progress = Series(start, options.as_set)
+  var progress = Series(start, options.as_set), samples = Text(report.series_csv_header)
   for index, condition in conditions {
     print_part("Condition {index + 1} of {conditions.size}: {condition.name}\n\n")
     outcome = progress.run_next() catch e {
@@ -121,9 +121,16 @@ fn run_series(start: Rig, options: Options) -> u8 {
     }
 
     print_part("{outcome.report}\n")
+    if options.csv is not none {
+      report.add_csv_rows(edit samples, condition.name, outcome.settled)
+    }
   }
 
   print_part(summary.text(start.knobs, progress.rows))
+  if options.csv is some(file) and progress.rows.any(row => row.findings is not none) {
+    save_csv(file.path(), samples)
+  }
+
   series_exit_code(progress.rows)
 }
 

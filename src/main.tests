@@ -465,9 +465,11 @@ test "a series gives what running each condition by hand does" with scenarios {
   if each(false, true) { changes.push(lock_air) }  // This makes the fast condition miss.
   with_series(forms.map(form => form.0), changes + [quick], () => {
     var moves = "--set air=7", reports = "", errors = "", exit_code = 0, rows = List<Text>()
+    var samples = "condition,time_ms,piston_ml,upstream_mmhg,downstream_mmhg,drop_mmhg,"
+      + "flow_ml_per_s,opening,phase\n"
     for index, (condition, own_changes) in forms {
       write_file("plain.json", aortic_file(changes + own_changes))
-      alone = run_command("plain.json {flag} {moves}")
+      alone = run_command("plain.json {flag} {moves} --csv plain.csv")
       reports.add("Condition {index + 1} of 3: {name_of(condition)}\n\n")
       exit_code = max(exit_code, alone.exit_code)
       if alone.stderr.strip_prefix("valvebench: the rig didn't settle: ") is some(reason) {
@@ -479,13 +481,16 @@ test "a series gives what running each condition by hand does" with scenarios {
 
       reports.add("{alone.stdout}\n")
       rows.push("{name_of(condition)} {copied_row(alone.stdout)}")
+      saved = read_file("plain.csv") else panic("it was saved")
+      for line in saved.lines()[1..] { samples.add("{name_of(condition)},{line}\n") }
       moves = knob_names.map(knob => "--set {knob}={row(alone.stdout, knob)[0]}").join(" ")
     }
 
-    ran = run_command("rig.json {flag} --set air=7")
+    ran = run_command("rig.json {flag} --set air=7 --csv series.csv")
     ending = section(ran.stdout, "Summary") else panic("there's a summary")
     expect ran == CommandResult { exit_code, stdout: reports + ending, stderr: errors }
     expect ending.lines()[2..].map(line => line.words().list().join(" ")) == rows
+    expect read_file("series.csv") == samples
   })
 }
 
@@ -507,9 +512,9 @@ test "a series exits with its worst condition's code, wherever that comes" with 
 test "a series whose output is lost exits with 4, even if a condition doesn't settle"
     with scenarios {
   with_series([too_fast, normal], [quick], () => {
-    process = start_command("rig.json --as-set")
+    process = start_command("rig.json --as-set --csv series.csv")
     process.close_output()
-    expect process.wait_for_exit(10s) == 4
+    expect process.wait_for_exit(10s) == 4 and read_file("series.csv") is none
   })
 }
 
@@ -605,5 +610,27 @@ test "the summary says none for a reading that the report lacks, and needs no kn
         stuck       0.00       none      none        0.00        0.00        0.00      none  3 of 3 MISSED
 
       """
+  })
+}
+
+test "a series in which nothing settles leaves the CSV alone" with scenarios {
+  with_series([too_fast], [quick], () => {
+    write_file("old.csv", "stale\n")
+    for file in ["old.csv", "new.csv"] {
+      ran = run_command("rig.json --as-set --csv {file}")
+      expect ran.exit_code == 3 and ran.stdout.ends_with("-  NOT SETTLED\n")
+    }
+
+    expect read_file("old.csv") == "stale\n" and read_file("new.csv") is none
+  })
+}
+
+test "a series' CSV never replaces the rig file, and losing it outranks other trouble"
+    with scenarios {
+  with_series([too_fast, normal], [quick], () => {
+    expect run_command("rig.json --csv ./rig.json")
+      == refused(2, "--csv would overwrite the rig file")
+    ran = run_command("rig.json --as-set --csv nowhere/series.csv")
+    expect ran.exit_code == 4 and section(ran.stdout, "Summary") is not none
   })
 }

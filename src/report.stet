@@ -153,13 +153,25 @@ pub fn waveforms(settled: SettledBeat) -> Text {
   "{pressures}\n{flows}"
 }
 
+const csv_header =
+  "time_ms,piston_ml,upstream_mmhg,downstream_mmhg,drop_mmhg,flow_ml_per_s,opening,phase\n"
+
+pub const series_csv_header = "condition," + csv_header
+
 // Every sample of the beat, as CSV.
 pub fn samples_csv(settled: SettledBeat) -> Text {
-  var writer = csv.Writer.for_programs(',', :lf)
-  writer.write_row([
-    "time_ms", "piston_ml", "upstream_mmhg", "downstream_mmhg", "drop_mmhg", "flow_ml_per_s",
-    "opening", "phase",
-  ])
+  var text = Text(csv_header)
+  add_csv_rows(edit text, none, settled)
+  text
+}
+
+// In a series, each row starts with the name of its condition.
+pub fn add_csv_rows(edit text: Text, condition: Str?, settled: SettledBeat) {
+  csv.Writer.for_programs(',', :lf)
+    .append_to(edit text, writer => write_samples(edit writer, condition, settled))
+}
+
+fn write_samples(edit writer: csv.Writer, condition: Str?, settled: SettledBeat) {
   step_ms = settled.circuit.step_seconds() * 1000.0
   sample_phases = phases.classify(settled.beat.samples)
   for index, sample in settled.beat.samples {
@@ -172,12 +184,11 @@ pub fn samples_csv(settled: SettledBeat) -> Text {
       sample.flow_ml_per_s,
       sample.opening,
     ]
+    if condition is some(name) { writer.write_cell(name) }
     for value in values { writer.write_cell(fixed(value, 6)) }
     writer.write_cell(sample_phases[index].name)
     writer.end_row()
   }
-
-  writer.take_text()
 }
 
 // Closing and leakage volumes are quoted as positive numbers, so their `direction` is -1.
