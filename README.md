@@ -40,6 +40,39 @@ If the valve's leaflets are seated in no sample of the beat, its leakage row end
 It exits with 0 if every target is met, 1 if one is missed, 2 for bad input, 3 if the rig doesn't
 settle, and 4 if the report or the CSV can't be written.
 
+## A series of conditions
+
+A rig file with a list of `conditions` runs a valve's whole series. examples/aortic_series.json is the
+same rig with four: three outputs, and a fast beat.
+
+    tmp/main examples/aortic_series.json                        # run them all, in order
+    tmp/main examples/aortic_series.json --csv tmp/series.csv   # also save their samples
+    tmp/main examples/aortic_series.json --condition fast_120   # run one, as a plain rig file
+
+The first takes a few seconds. It prints each condition's report, and ends:
+
+    Summary
+      condition  stroke   air  resistance  L/min  mean drop  area cm2  forward mL  closing mL  leakage mL  regurg %  result
+      2L           42.5     3         8.8   2.00       6.17      1.48       37.25        6.63        2.04     23.28  met, time step warning
+      normal         82     7         5.2   4.99      15.40      1.72       77.52        3.88        2.32      8.00  met
+      7L            109  11.5         3.8   6.96      24.83      1.76      104.90        3.01        2.40      5.16  met
+      fast_120       49     3         5.3   4.97       9.58      1.61       44.84        2.28        1.11      7.56  met
+
+To make your own, copy that file and edit the list. A condition gives only what differs from the rig,
+so adding `"samples_per_beat": 16000` to 2L clears its warning without slowing the others.
+
+- The first condition starts from the file's knob positions and `--set`, as one chosen by
+  `--condition` does. Each later one starts from the last settings printed, even if they missed, so
+  "turn from" is what you really turn. With `--as-set`, all are measured at the starting positions.
+- A condition that doesn't settle gets one line, `NOT SETTLED:` and the reason, and is named on
+  standard error. It turns no knob, and the series goes on.
+- In the summary, a reading that the report lacks is `none`, a leakage that it marks is
+  `NOT MEASURED`, and a condition that didn't settle has `-` for each number.
+- The CSV has a first column, `condition`, and the samples of each one that settled. If none did, the
+  file is left alone.
+- It exits with 3 if any condition didn't settle, else with 1 if any target was missed, else with 0.
+  Lost output is 4, and outranks those. A mistake in any condition is 2, before anything is run.
+
 ## The rig file
 
 Start from a copy of examples/aortic.json. The water goes round one loop:
@@ -57,6 +90,7 @@ Start from a copy of examples/aortic.json. The water goes round one loop:
 | `targets` | Each has `of`, `value` and `tolerance`. `of` is `systolic_mmhg`, `diastolic_mmhg`, `mean_mmhg`, `output_l_per_min` or `forward_ml`. |
 | `fluid` | Optional: `density_g_per_ml` (1) and `viscosity_mpa_s` (1). |
 | `samples_per_beat`, `max_beats` | Optional: the time steps in a beat (4000), and the beats that the rig has to settle in (500). |
+| `conditions` | Optional: one or more. Each has its own `name`, of ASCII letters, digits, `.`, `-` and `_`, starting with a letter or digit. It may have `beats_per_minute`, `shape`, `targets` and `samples_per_beat`, and each replaces the rig's own, whole. What's left out comes from the rig, never from another condition. |
 
 \* A number, or the name of the knob that sets it.
 
