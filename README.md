@@ -129,10 +129,18 @@ values that are handed to the code that prints them.
 - A target is marked as met exactly when the reading of its own quantity, rounded to two places, is
   within its tolerance.
 - The verdicts, measurements, volumes, waveforms and CSV are all for the settings in the report. A
-  run that gets to its end exits with 0 if every verdict is met, and otherwise with 1.
+  single run that gets to its end exits with 0 if every verdict is met, and otherwise with 1.
 - If a report has no warning, each target gets the same verdict with eight times the samples, or with
   1,000,000 if that's fewer.
 - The only file that's written is the CSV, and only after it was found not to be the rig file.
+- A series runs each condition once, in order, by the same code as a plain rig, so what's proved of a
+  report holds for each. Its rig has the condition's own fields, and the rest are the file's. It
+  starts from the settings of the last one that settled, or else from the starting positions.
+- The summary is given a row for each condition, in order, with the same settings, readings and
+  verdicts as its report. Its cells show any miss, warning, unmeasured leakage or failure to settle.
+- A series that gets to its end exits with 3 if any condition didn't settle, else with 1 if any target
+  was missed, else with 0. It saves no CSV if none settled, and a beat in the CSV goes with its own
+  condition's name.
 
 **Checked on every run,** with a proof that the check can't be skipped
 - The search leaves a locked knob where it is.
@@ -142,11 +150,13 @@ values that are handed to the code that prints them.
   compared with a real bench, so treat its settings as a place to start.
 - That 100 rounds of the solver are enough for a sound rig, on 1,000 random ones. Above about 20
   atmospheres, rounding can keep the solver from finishing a step.
-- That the rig file and `--set` are read rightly, and that each number and each knob's value reaches
-  its own part of the rig.
+- That the rig file, `--set` and `--condition` are read rightly, and that each number and each knob's
+  value reaches its own part of the rig.
 - The printing: that each number is on its own line or in its own column, the words under a miss,
   and the charts.
-- The rest of the time step warning, and exit codes 2, 3 and 4.
+- That a series prints the same reports, and saves the same samples, as running each condition by
+  hand, and that the summary's numbers and counts of misses read as they do in the reports.
+- The rest of the time step warning, exit codes 2 and 4, and a single run's 3.
 - That the search tries every setting before it reports a miss, if the unlocked knobs have at most
   500 combinations, and that it chooses the nearest of those with the fewest misses.
 - That a miss on a larger panel says whether any setting was passed over.

@@ -103,12 +103,48 @@ fn run_single(start: Rig, options: Options) -> u8 {
   if outcome.findings.has_miss() { 1 } else { 0 }
 }
 
+spec fn is_exit_code_of(exit_code: u8, rows: [Row]) -> Bool {
+  if any row in rows { row.findings is none } { return exit_code == 3 }
+  are_all_met = every row in rows {
+    row.findings is some(findings) and every verdict in findings.verdicts { verdict.is_met }
+  }
+
+  exit_code == if are_all_met { 0 } else { 1 }
+}
+
 fn series_exit_code(rows: [Row]) -> u8 {
+  claim is_exit_code_of(result, rows)
+
   if rows.any(row => row.findings is none) { return Trouble.unsettled.exit_code }
   if rows.any(row => row.findings is some(findings) and findings.has_miss()) { 1 } else { 0 }
 }
 
 fn run_series(start: Rig, options: Options) -> u8 {
+  require not start.conditions().is_empty()
+
+  // Every condition is run once, on this rig, and the summary has the rows that they left.
+  claim Series.new.calls.size <= 1
+  claim before Series.new(given, as_set) { identical(given, start) and as_set == options.as_set }
+  claim before summary.text(_, rows) {
+    rows.size == start.conditions().size
+      and (every i, row in rows { row.name == start.conditions()[i].name })
+      and Series.run_next.calls.size == rows.size
+      and ((any Series.run_next(state) returned _ { identical(rows, state.rows[..]) })
+        or any Series.run_next(state) failed _ { identical(rows, state.rows[..]) })
+  }
+
+  // The CSV is left alone if nothing settles, and has each beat under its own condition's name.
+  claim before save_csv(_, _) { Series.run_next returned _ }
+  claim before report.add_csv_rows(_, name, beat) {
+    any Series.run_next(state) returned outcome {
+      identical(beat, outcome.settled) and state.rows.last() is some(row) and name == row.name
+    }
+  }
+
+  claim if succeeds {
+    any summary.text(_, rows) returned _ { is_exit_code_of(result, rows) }
+  }
+
   conditions = start.conditions()
   var progress = Series(start, options.as_set), samples = Text(report.series_csv_header)
   for index, condition in conditions {

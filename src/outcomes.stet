@@ -46,6 +46,7 @@ pub fn run(start: Rig, as_set: Bool) -> Outcome {
   }
 
   // What's said of the search comes from the one that chose those settings.
+  claim before tuning.tune(from) { identical(from, start) }
   claim before report.verdicts(_, coverage) {
     if as_set {
       coverage is none
@@ -74,6 +75,16 @@ pub fn run(start: Rig, as_set: Bool) -> Outcome {
       bench.settle() returns settled
         and accuracy.keeps_verdicts(settled, bench.max_beats(), bench.targets())
     }
+  }
+
+  // The findings are what the report was given, so a summary can't say anything else.
+  claim if succeeds {
+    kept = result.findings
+    (any report.settings(_, bench) returned _ { identical(kept.knobs, bench.knobs) })
+      and (any report.verdicts(shown, _) returned _ { identical(kept.verdicts, shown) })
+      and identical(kept.readings, readings.measure(result.settled))
+      and kept.has_warning == (report.step_warning called)
+      and kept.never_seats == every sample in result.settled.beat.samples { sample.opening > 0.0 }
   }
 
   tuned: tuning.Tuned? = if as_set { none } else { tuning.tune(start) }

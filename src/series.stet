@@ -3,21 +3,51 @@ import ./outcomes { Outcome }
 import ./rig { Rig }
 import ./summary { Row }
 
-// Only `clicks` is carried forward, so no condition can pick up another's fields.
+// `rig` stays as it was read, so no condition can pick up another's fields.
 pub type Series {
   pub readonly rig: Rig,
   pub readonly as_set: Bool,
   pub readonly clicks: List<Int>,  // where the knobs are now
   pub readonly rows: List<Row>,    // one for each condition that has been run
 }
+  claim @rows.size <= @rig.conditions().size
+  claim every i, row in @rows { row.name == @rig.conditions()[i].name }
 
 pub fn Series.new(start: Rig, as_set: Bool) -> Series {
+  claim result.clicks == start.knobs.map(knob => knob.click)
+
   Series { rig: start, as_set, clicks: start.knobs.map(knob => knob.click), rows: [] }
 }
 
 // Fails if the condition doesn't settle, which turns no knob. The series can still go on.
 pub fn Series.run_next(edit self) -> Outcome {
   require @rows.size < @rig.conditions().size
+
+  claim identical(@rig, old @rig) and @as_set == old @as_set
+
+  // The condition is run once, as the plain rig that it stands for, from where the knobs are.
+  claim outcomes.run.calls.size == 1
+  claim before outcomes.run(start, as_set) {
+    was = old self
+    as_set == was.as_set
+      and identical(
+        start,
+        was.rig.under(was.rig.conditions()[was.rows.size]).with_clicks(was.clicks),
+      )
+  }
+
+  // It gets one row, with what that run found, and the knobs are left at its settings.
+  claim @rows.size == old @rows.size + 1 and identical(@rows[..old @rows.size], old @rows[..])
+  claim if succeeds {
+    (any outcomes.run(_, _) returned outcome { identical(result, outcome) })
+      and @rows[old @rows.size].findings is some(findings)
+      and identical(findings, result.findings)
+      and @clicks == findings.knobs.map(knob => knob.click)
+  }
+
+  claim if fails {
+    outcomes.run failed _ and @rows[old @rows.size].findings is none and @clicks == old @clicks
+  }
 
   condition = @rig.conditions()[@rows.size]
   outcome = outcomes.run(@rig.under(condition).with_clicks(@clicks), @as_set) catch e {

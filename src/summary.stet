@@ -13,7 +13,28 @@ const reading_headings: List<Text> = [
   "L/min", "mean drop", "area cm2", "forward mL", "closing mL", "leakage mL", "regurg %",
 ]
 
+// What a row must not hide. Its leakage is the third cell from the end, and its result is the last.
+spec fn is_honest(cells: [Text], row: Row) -> Bool {
+  if cells.size < 4 or cells[0] != row.name { return false }
+  last = cells.size - 1
+  findings = row.findings
+    else return cells[last] == "NOT SETTLED" and every i in 1..last { cells[i] == "-" }
+  (not findings.never_seats or cells[last - 2] == "NOT MEASURED")
+    and admits_trouble(cells[last], findings)
+}
+
+spec fn admits_trouble(cell: Str, findings: Findings) -> Bool {
+  is_missed = findings.verdicts.any(verdict => not verdict.is_met)
+  (cell == "met") == (findings.verdicts.size > 0 and not is_missed and not findings.has_warning)
+    and (not findings.has_warning or cell.ends_with(", time step warning"))
+    and (not is_missed or cell.ends_with(" MISSED") or cell.ends_with(" MISSED, time step warning"))
+}
+
 pub fn text(panel: [Knob], rows: [Row]) -> Text {
+  claim before unicode.format_table(lines, _) {
+    lines.size == rows.size + 1 and every i, row in rows { is_honest(lines[i + 1], row) }
+  }
+
   headings = panel.map(knob => knob.dial.name) + reading_headings
   var lines: List<List<Text>> = [line("condition", headings, "result")]
   for row in rows { lines.push(row.cells(headings.size)) }
@@ -23,6 +44,10 @@ pub fn text(panel: [Knob], rows: [Row]) -> Text {
 
 // `width` is the number of columns between the name and the result.
 fn Row.cells(self, width: Size) -> List<Text> {
+  require width >= reading_headings.size
+
+  claim is_honest(result, self)
+
   findings = @findings else return line(@name, List.filled(width, Text("-")), "NOT SETTLED")
   positions = findings.knobs.map(knob => position_text(knob.position()))
   line(@name, positions + reading_cells(findings), result_cell(findings))
@@ -48,6 +73,8 @@ fn reading_cells(findings: Findings) -> List<Text> {
 fn fixed_or_none(reading: F64?) -> Text { fixed(reading else return "none", 2) }
 
 fn result_cell(findings: Findings) -> Text {
+  claim admits_trouble(result, findings)
+
   missed = targets.count_missed(findings.verdicts)
   verdict: Text = if findings.verdicts.is_empty() {
     "no targets"
