@@ -146,7 +146,7 @@ fn run_series(start: Rig, options: Options) -> u8 {
   }
 
   conditions = start.conditions()
-  var progress = Series(start, options.as_set), samples = Text(report.series_csv_header)
+  var progress = Series(start, options.as_set), samples = report.start_csv(is_series: true)
   for index, condition in conditions {
     print_part("Condition {index + 1} of {conditions.size}: {condition.name}\n\n")
     outcome = progress.run_next() catch e {
@@ -164,7 +164,7 @@ fn run_series(start: Rig, options: Options) -> u8 {
 
   print_part(summary.text(start.knobs, progress.rows))
   if options.csv is some(file) and progress.rows.any(row => row.findings is not none) {
-    save_csv(file.path(), samples)
+    save_csv(file.path(), samples.take_text())
   }
 
   series_exit_code(progress.rows)

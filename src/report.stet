@@ -153,25 +153,27 @@ pub fn waveforms(settled: SettledBeat) -> Text {
   "{pressures}\n{flows}"
 }
 
-const csv_header =
-  "time_ms,piston_ml,upstream_mmhg,downstream_mmhg,drop_mmhg,flow_ml_per_s,opening,phase\n"
-
-pub const series_csv_header = "condition," + csv_header
-
 // Every sample of the beat, as CSV.
 pub fn samples_csv(settled: SettledBeat) -> Text {
-  var text = Text(csv_header)
-  add_csv_rows(edit text, none, settled)
-  text
+  var writer = start_csv(is_series: false)
+  add_csv_rows(edit writer, none, settled)
+  writer.take_text()
+}
+
+// A CSV with just its header.
+pub fn start_csv(is_series: Bool) -> csv.Writer {
+  var header: List<Text> = [
+    "time_ms", "piston_ml", "upstream_mmhg", "downstream_mmhg", "drop_mmhg", "flow_ml_per_s",
+    "opening", "phase",
+  ]
+  if is_series { header.insert(0, "condition") }
+  var writer = csv.Writer.for_programs(',', :lf)
+  writer.write_row(header)
+  writer
 }
 
 // In a series, each row starts with the name of its condition.
-pub fn add_csv_rows(edit text: Text, condition: Str?, settled: SettledBeat) {
-  csv.Writer.for_programs(',', :lf)
-    .append_to(edit text, writer => write_samples(edit writer, condition, settled))
-}
-
-fn write_samples(edit writer: csv.Writer, condition: Str?, settled: SettledBeat) {
+pub fn add_csv_rows(edit writer: csv.Writer, condition: Str?, settled: SettledBeat) {
   step_ms = settled.circuit.step_seconds() * 1000.0
   sample_phases = phases.classify(settled.beat.samples)
   for index, sample in settled.beat.samples {
