@@ -1,7 +1,9 @@
 # Notes
 
 ## Open questions
-There are none.
+- Should the summary's table itself say that settings were passed over? Only a report says so, and
+  `--summary` leaves the reports out, but rule 7 says that a miss never hides it. The table has to
+  keep its columns and layout, so for now it's said on standard error. A pinned-up table lacks it.
 
 ## Rules that must always hold
 1. My measurements come from one whole beat, and only after the rig has settled. If it doesn't
@@ -20,6 +22,8 @@ There are none.
    all that's promised of one report holds for each.
 9. The summary never looks better than the reports. Every condition has its row, with its own
    numbers, and no miss, warning, unmeasured leakage or failure to settle is left out.
+10. Asking for the summary never changes a setting, a reading, a verdict, the saved samples or the
+    exit code.
 
 ## Other rules
 - The valve under test is the one that the piston ejects through (the aortic or pulmonary position).
@@ -69,4 +73,9 @@ There are none.
 - `--condition` still checks every condition in the file. It's refused if the file has none.
 - A series prints each report as it's ready, and saves the CSV after the summary. If any printing is
   lost, it stops there with 4, and saves no CSV. That includes a closed pipe, as after `| head`, which
-  ends a single report quietly by SIGPIPE.
+  ends a single report quietly by SIGPIPE. With `--summary`, the table is all that's printed, so a
+  loss is only found after every condition has run.
+- With `--summary`, standard error names each condition whose report would have said that settings
+  were passed over. It says nothing of whether every setting was tried.
+- `--summary` without a whole series is refused once the rig file has been read, so a mistake in the
+  file is reported first, and one in `--set` or in `--condition`'s name isn't.
