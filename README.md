@@ -46,6 +46,7 @@ A rig file with a list of `conditions` runs a valve's whole series. examples/aor
 same rig with four: three outputs, and a fast beat.
 
     tmp/main examples/aortic_series.json                        # run them all, in order
+    tmp/main examples/aortic_series.json --summary              # print only the table below
     tmp/main examples/aortic_series.json --csv tmp/series.csv   # also save their samples
     tmp/main examples/aortic_series.json --condition fast_120   # run one, as a plain rig file
 
@@ -68,6 +69,8 @@ so adding `"samples_per_beat": 16000` to 2L clears its warning without slowing t
   standard error. It turns no knob, and the series goes on.
 - In the summary, a reading that the report lacks is `none`, a leakage that it marks is
   `NOT MEASURED`, and a condition that didn't settle has `-` for each number.
+- `--summary` leaves out the headings and reports, and changes no setting, reading, CSV or exit code.
+  It needs a whole series, so it exits with 2 if there's a `--condition`, or no `conditions`.
 - The CSV has a first column, `condition`, and the samples of each one that settled. If none did, the
   file is left alone.
 - It exits with 3 if any condition didn't settle, else with 1 if any target was missed, else with 0.

@@ -16,6 +16,7 @@ data Options {
   moves: List<Text>,  // put a knob at a position first
   csv: cli.File?,     // save every sample of the measured beat
   condition: Text?,   // run only this one of the file's conditions
+  summary: Bool,      // print a series' summary without its reports
 }
 
 Options is cli.Cli {
@@ -39,6 +40,13 @@ fn read_rig(options: Options) -> Rig {
   }
 
   var bench = rig.parse(text) catch e { fail Failure { trouble: :bad_input, message: e.message } }
+  if options.summary and (options.condition is not none or bench.conditions().is_empty()) {
+    fail Failure {
+      trouble: :bad_input,
+      message: "--summary needs a whole series: a rig file with conditions, and no --condition",
+    }
+  }
+
   for move in options.moves {
     (name, digits) = move.cut_last('=')
     position = read_position(digits)
@@ -148,15 +156,18 @@ fn run_series(start: Rig, options: Options) -> u8 {
   conditions = start.conditions()
   var progress = Series(start, options.as_set), samples = report.start_csv(is_series: true)
   for index, condition in conditions {
-    print_part("Condition {index + 1} of {conditions.size}: {condition.name}\n\n")
+    if not options.summary {
+      print_part("Condition {index + 1} of {conditions.size}: {condition.name}\n\n")
+    }
+
     outcome = progress.run_next() catch e {
-      print_part("NOT SETTLED: {e.message()}\n\n")
+      if not options.summary { print_part("NOT SETTLED: {e.message()}\n\n") }
       message = "condition {condition.name}: the rig didn't settle: {e.message()}"
       Log.line("valvebench: {system.unquoted_line(message)}")
       continue
     }
 
-    print_part("{outcome.report}\n")
+    if not options.summary { print_part("{outcome.report}\n") }
     if options.csv is not none {
       report.add_csv_rows(edit samples, condition.name, outcome.settled)
     }

@@ -634,3 +634,134 @@ test "a series' CSV never replaces the rig file, and losing it outranks other tr
     expect ran.exit_code == 4 and section(ran.stdout, "Summary") is not none
   })
 }
+
+const summary_start = "Summary\n  condition  stroke  air  resistance  L/min  mean drop  area cm2  "
+  + "forward mL  closing mL  leakage mL  regurg %  result\n"
+
+const thousand_samples: (Str, Str) = (`"inlet"`, `"samples_per_beat": 1000, "inlet"`)
+
+test "--summary prints the table and nothing else" with scenarios {
+  set_time_limit(120s)
+  with_series([normal, fast], [], () => {
+    stdout = summary_start + """
+        normal         82    7         5.2   4.99      15.40      1.72       77.52        3.88        2.32      8.00  met
+        fast_120       49    3         5.3   4.97       9.58      1.61       44.84        2.28        1.11      7.56  met
+
+      """
+    expect run_command("rig.json --summary") == CommandResult { exit_code: 0, stdout }
+  })
+}
+
+test "--summary starts from --set, and shows each miss and warning" with scenarios {
+  set_time_limit(120s)
+  high = `{"name": "high", "targets": [{"of": "systolic_mmhg", "value": 160, "tolerance": 2},`
+    + `{"of": "diastolic_mmhg", "value": 100, "tolerance": 2},`
+    + `{"of": "output_l_per_min", "value": 5, "tolerance": 0.1}]}`
+  as_left = `{"name": "as-left", "beats_per_minute": 90, "targets": []}`
+  with_series([normal, high, as_left], [lock_air, thousand_samples], () => {
+    stdout = summary_start + """
+        normal         82    7         5.2   4.99      14.89      1.74       77.45        3.91        2.32      8.05  met, time step warning
+        high         85.5    7         6.6   5.10      16.37      1.74       79.50        3.78        2.81      8.29  1 of 3 MISSED, time step warning
+        as-left      85.5    7         6.6   6.61      27.39      1.74       78.48        2.45        2.57      6.40  no targets, time step warning
+
+      """
+    expect run_command("rig.json --summary --set air=7") == CommandResult { exit_code: 1, stdout }
+  })
+}
+
+test "--summary still names a condition that didn't settle" with scenarios {
+  set_time_limit(120s)
+  low = `{"name": "3.5L", "targets": [{"of": "systolic_mmhg", "value": 120, "tolerance": 2},`
+    + `{"of": "diastolic_mmhg", "value": 80, "tolerance": 2},`
+    + `{"of": "output_l_per_min", "value": 3.5, "tolerance": 0.1}]}`
+  with_series([normal, too_fast, low], [(`"inlet"`, `"max_beats": 40, "inlet"`)], () => {
+    stdout = summary_start + """
+        normal         82    7         5.2   4.99      15.40      1.72       77.52        3.88        2.32      8.00  met
+        too-fast        -    -           -      -          -         -           -           -           -         -  NOT SETTLED
+        3.5L           62    5         6.7   3.51       9.89      1.66       57.24        4.82        2.24     12.32  met
+
+      """
+    stderr = "valvebench: condition too-fast: the rig didn't settle: the beats were still changing "
+      + "after 40 of them; raise max_beats or samples_per_beat\n"
+    expect run_command("rig.json --summary") == CommandResult { exit_code: 3, stdout, stderr }
+  })
+}
+
+test "--summary works with --as-set, and marks a leakage that wasn't measured" with scenarios {
+  conditions = [
+    `{"name": "45", "beats_per_minute": 45, "targets": []}`,
+    `{"name": "200", "beats_per_minute": 200, "shape": {"systole": 0.6}}`,
+  ]
+  with_series(conditions, [(`"closing_ms": 50`, `"closing_ms": 150`)], () => {
+    stdout = """
+      Summary
+        condition  stroke  air  resistance  L/min  mean drop  area cm2  forward mL  closing mL    leakage mL  regurg %  result
+        45             40    3           3   0.99       1.08      1.63       38.33       16.38  NOT MEASURED     42.74  no targets, time step warning
+        200            40    3           3   6.16      12.49      1.60       37.64        6.45          0.37     18.12  3 of 3 MISSED
+
+      """
+    expect run_command("rig.json --summary --set stroke=40 --as-set")
+      == CommandResult { exit_code: 1, stdout }
+  })
+}
+
+test "--summary takes a series of one, and saves its samples" with scenarios {
+  set_time_limit(120s)
+  with_series([`{"name": "only", "beats_per_minute": 90}`], [thousand_samples], () => {
+    stdout = summary_start + """
+        only           65  5.5         5.2   5.01      16.32      1.72       60.64        3.19        1.81      8.24  met, time step warning
+
+      """
+    expect run_command("rig.json --summary --csv beats.csv")
+      == CommandResult { exit_code: 0, stdout }
+    file = read_file("beats.csv") else panic("it was saved")
+    expect file.lines().size == 1001
+  })
+}
+
+test "--summary changes neither the table, the CSV nor the exit code" with scenarios {
+  set_time_limit(120s)
+  all_series: List<List<Str>> = [[normal, fast], [fast, too_fast, normal], [too_fast]]
+  flags = each("", "--set air=7", "--as-set")
+  with_series(all_series[each(0..all_series.size)], [quick], () => {
+    full = run_command("rig.json {flags} --csv full.csv")
+    short = run_command("rig.json {flags} --csv short.csv --summary")
+    expect short.exit_code == full.exit_code and short.stderr == full.stderr
+    expect section(full.stdout, "Summary") == short.stdout
+    expect read_file("short.csv") == read_file("full.csv")
+  })
+}
+
+test "with --summary, a lost table or CSV still exits with 4" with scenarios {
+  with_series([too_fast, normal], [quick], () => {
+    process = start_command("rig.json --summary --as-set --csv series.csv")
+    process.close_output()
+    expect process.wait_for_exit(10s) == 4 and read_file("series.csv") is none
+    ran = run_command("rig.json --summary --as-set --csv nowhere/series.csv")
+    expect ran.exit_code == 4 and ran.stdout.starts_with(summary_start)
+  })
+}
+
+test "--summary needs a whole series" with scenarios {
+  with_series([normal, fast], [], () => {
+    write_file("plain.json", aortic_file())
+    partial = each(
+      "plain.json",
+      "plain.json --condition normal",
+      "rig.json --condition normal",
+      "rig.json --condition sleep",
+    )
+    expect run_command("{partial} --summary --csv beat.csv") == refused(
+      2,
+      "--summary needs a whole series: a rig file with conditions, and no --condition",
+    )
+    expect read_file("beat.csv") is none
+  })
+}
+
+test "the help lists --summary" with scenarios {
+  with_example([], () => {
+    expect row(run_command("--help").stdout, "--summary").join(" ")
+      == "print a series' summary without its reports"
+  })
+}
