@@ -71,6 +71,8 @@ so adding `"samples_per_beat": 16000` to 2L clears its warning without slowing t
   `NOT MEASURED`, and a condition that didn't settle has `-` for each number.
 - `--summary` leaves out the headings and reports, and changes no setting, reading, CSV or exit code.
   It needs a whole series, so it exits with 2 if there's a `--condition`, or no `conditions`.
+  If a condition missed after some settings were passed over, it's named on standard error, since
+  the table doesn't say so.
 - The CSV has a first column, `condition`, and the samples of each one that settled. If none did, the
   file is left alone.
 - It exits with 3 if any condition didn't settle, else with 1 if any target was missed, else with 0.

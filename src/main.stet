@@ -82,6 +82,14 @@ fn print_part(text: Str) {
   io.write_stdout(text) catch e { fail lost_report(e) }
 }
 
+const passed_over_warning =
+  "a target was missed, and some settings were passed over, because the rig didn't settle there"
+
+fn warn_about(condition_name: Str, warning: Str) {
+  message = "condition {condition_name}: {warning}"
+  Log.line("valvebench: {system.unquoted_line(message)}")
+}
+
 fn save_csv(path: Path, text: Str) {
   io.save_or_print(path, add => add(text)) catch e {
     fail Failure { trouble: :output_lost, message: "{e}" }
@@ -162,12 +170,17 @@ fn run_series(start: Rig, options: Options) -> u8 {
 
     outcome = progress.run_next() catch e {
       if not options.summary { print_part("NOT SETTLED: {e.message()}\n\n") }
-      message = "condition {condition.name}: the rig didn't settle: {e.message()}"
-      Log.line("valvebench: {system.unquoted_line(message)}")
+      warn_about(condition.name, "the rig didn't settle: {e.message()}")
       continue
     }
 
-    if not options.summary { print_part("{outcome.report}\n") }
+    if not options.summary {
+      print_part("{outcome.report}\n")
+    } else if outcome.findings.has_doubtful_miss() {
+      // The report would have said this, and the table has no place for it.
+      warn_about(condition.name, passed_over_warning)
+    }
+
     if options.csv is not none {
       report.add_csv_rows(edit samples, condition.name, outcome.settled)
     }

@@ -732,6 +732,31 @@ test "--summary changes neither the table, the CSV nor the exit code" with scena
   })
 }
 
+test "--summary doesn't hide that a miss passed settings over" with scenarios {
+  set_time_limit(120s)
+
+  // At this stroke and resistance, the rig needs over 15 beats to settle if it has much air.
+  loose = `{"name": "loose", "targets": [{"of": "systolic_mmhg", "value": 128, "tolerance": 2}]}`
+  max_beats = each(15, 500)
+  flag = each("", "--as-set")
+  limits = "\"samples_per_beat\": 500, \"max_beats\": {max_beats}, \"inlet\""
+  unreachable =
+    `{"name": "20L", "targets": [{"of": "output_l_per_min", "value": 20, "tolerance": 1}]}`
+  with_series([loose, unreachable], [(`"inlet"`, limits), lock_stroke, lock_resistance], () => {
+    command = "rig.json --set stroke=82 --set resistance=5.2 {flag}"
+    is_passed_over = max_beats == 15 and flag == ""
+    full = run_command(command)
+    expect full.exit_code == 1 and full.stderr == ""
+    expect full.stdout.count(passed_over) == if is_passed_over { 1 } else { 0 }
+
+    warning = "valvebench: condition 20L: a target was missed, and some settings were passed over, "
+      + "because the rig didn't settle there\n"
+    stdout = section(full.stdout, "Summary") else panic("there's a summary")
+    expect run_command("{command} --summary")
+      == CommandResult { exit_code: 1, stdout, stderr: if is_passed_over { warning } else { "" } }
+  })
+}
+
 test "with --summary, a lost table or CSV still exits with 4" with scenarios {
   with_series([too_fast, normal], [quick], () => {
     process = start_command("rig.json --summary --as-set --csv series.csv")

@@ -7,13 +7,14 @@ import ./report
 import ./rig { Rig }
 import ./settling { SettledBeat }
 import ./targets { Verdict }
-import ./tuning
+import ./tuning { Coverage }
 
 // What a report says, without the beat's samples, which are too many to keep through a series.
 pub data Findings {
   knobs: List<Knob>,
   readings: Readings,
   verdicts: List<Verdict>,
+  coverage: Coverage?,  // none if there was no search
   never_seats: Bool,
   has_warning: Bool,
 }
@@ -105,6 +106,7 @@ pub fn run(start: Rig, as_set: Bool) -> Outcome {
     knobs: bench.knobs,
     readings: found,
     verdicts,
+    coverage: tuned?.coverage,
     never_seats: phases.never_seats(settled.beat.samples),
     has_warning: not doubts.is_empty(),
   }
@@ -113,3 +115,8 @@ pub fn run(start: Rig, as_set: Bool) -> Outcome {
 }
 
 pub fn Findings.has_miss(self) -> Bool { targets.count_missed(@verdicts) > 0 }
+
+// Whether the search ended in a miss after it had passed over settings that didn't settle.
+pub fn Findings.has_doubtful_miss(self) -> Bool {
+  @has_miss() and @coverage is some(searched) and searched.has_unsettled
+}
