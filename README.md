@@ -145,7 +145,10 @@ values that are handed to the code that prints them.
   verdicts as its report. Its cells show any miss, warning, unmeasured leakage or failure to settle.
 - A series that gets to its end exits with 3 if any condition didn't settle, else with 1 if any target
   was missed, else with 0. It saves no CSV if none settled, and a beat in the CSV goes with its own
-  condition's name.
+  condition's name. A CSV that's asked for is given one beat for each condition that settled.
+- All of that holds with `--summary` too, so it changes no setting, reading or verdict, nor the exit
+  code of a series that gets to its end. Such a series prints only the table, and warns of each
+  condition that missed after settings were passed over.
 
 **Checked on every run,** with a proof that the check can't be skipped
 - The search leaves a locked knob where it is.
@@ -161,6 +164,8 @@ values that are handed to the code that prints them.
   and the charts.
 - That a series prints the same reports, and saves the same samples, as running each condition by
   hand, and that the summary's numbers and counts of misses read as they do in the reports.
+- That `--summary` saves the same CSV, byte for byte, gives no needless warning, and is refused
+  without a whole series.
 - The rest of the time step warning, exit codes 2 and 4, and a single run's 3.
 - That the search tries every setting before it reports a miss, if the unlocked knobs have at most
   500 combinations, and that it chooses the nearest of those with the fewest misses.

@@ -135,6 +135,13 @@ fn series_exit_code(rows: [Row]) -> u8 {
   if rows.any(row => row.findings is some(findings) and findings.has_miss()) { 1 } else { 0 }
 }
 
+spec fn missed_after_passing_over(row: Row) -> Bool {
+  row.findings is some(findings)
+    and (any verdict in findings.verdicts { not verdict.is_met })
+    and findings.coverage is some(searched)
+    and searched.has_unsettled
+}
+
 fn run_series(start: Rig, options: Options) -> u8 {
   require not start.conditions().is_empty()
 
@@ -157,6 +164,30 @@ fn run_series(start: Rig, options: Options) -> u8 {
     }
   }
 
+  // With --summary or without, a CSV that's asked for gets every beat that settled.
+  claim if succeeds and options.csv is not none {
+    any summary.text(_, rows) returned _ {
+      report.add_csv_rows.calls.size == rows.count(row => row.findings is not none)
+        and (report.add_csv_rows never called or save_csv returned _)
+    }
+  }
+
+  // With --summary, the table is all that's printed.
+  claim never uses Stdout except [print_part, save_csv]
+  claim if succeeds and options.summary {
+    print_part.calls.size == 1
+      and any summary.text(_, _) returned shown { print_part(shown) returned _ }
+  }
+
+  // Even with no reports, a miss doesn't hide that settings were passed over.
+  claim if succeeds and options.summary {
+    any summary.text(_, rows) returned _ {
+      every row in rows {
+        if missed_after_passing_over(row) { warn_about(row.name, passed_over_warning) called }
+      }
+    }
+  }
+
   claim if succeeds {
     any summary.text(_, rows) returned _ { is_exit_code_of(result, rows) }
   }
@@ -164,16 +195,33 @@ fn run_series(start: Rig, options: Options) -> u8 {
   conditions = start.conditions()
   var progress = Series(start, options.as_set), samples = report.start_csv(is_series: true)
   for index, condition in conditions {
+    invariant progress.rows.size == index and identical(progress.rig, start)
+    invariant if options.summary { print_part.calls.size == 0 }
+    invariant if options.csv is not none {
+      report.add_csv_rows.calls.size == progress.rows.count(row => row.findings is not none)
+    }
+
+    invariant every row in progress.rows {
+      if options.summary and missed_after_passing_over(row) {
+        warn_about(row.name, passed_over_warning) called
+      }
+    }
+
     if not options.summary {
       print_part("Condition {index + 1} of {conditions.size}: {condition.name}\n\n")
     }
 
+    spec earlier = progress.rows
     outcome = progress.run_next() catch e {
+      prove every i in 0..index { identical(progress.rows[i], earlier[i]) }
       if not options.summary { print_part("NOT SETTLED: {e.message()}\n\n") }
       warn_about(condition.name, "the rig didn't settle: {e.message()}")
       continue
     }
 
+    prove every i in 0..index { identical(progress.rows[i], earlier[i]) }
+    prove progress.rows[index].name == condition.name
+    prove missed_after_passing_over(progress.rows[index]) == outcome.findings.has_doubtful_miss()
     if not options.summary {
       print_part("{outcome.report}\n")
     } else if outcome.findings.has_doubtful_miss() {
@@ -201,7 +249,7 @@ fn run(options: Options) -> u8 {
     identical(asked, options) and any read_rig(_) returned given { identical(start, given) }
   }
 
-  claim before run_single(start, _) { start.conditions().is_empty() }
+  claim before run_single(start, _) { start.conditions().is_empty() and not options.summary }
   claim before run_series(start, asked) {
     identical(asked, options) and any read_rig(_) returned given { identical(start, given) }
   }

@@ -83,6 +83,7 @@ pub fn run(start: Rig, as_set: Bool) -> Outcome {
     kept = result.findings
     (any report.settings(_, bench) returned _ { identical(kept.knobs, bench.knobs) })
       and (any report.verdicts(shown, _) returned _ { identical(kept.verdicts, shown) })
+      and (any report.verdicts(_, coverage) returned _ { kept.coverage == coverage })
       and identical(kept.readings, readings.measure(result.settled))
       and kept.has_warning == (report.step_warning called)
       and kept.never_seats == every sample in result.settled.beat.samples { sample.opening > 0.0 }
