@@ -145,7 +145,7 @@ values that are handed to the code that prints them.
   verdicts as its report. Its cells show any miss, warning, unmeasured leakage or failure to settle.
 - A series that gets to its end exits with 3 if any condition didn't settle, else with 1 if any target
   was missed, else with 0. It saves no CSV if none settled, and a beat in the CSV goes with its own
-  condition's name. A CSV that's asked for is given one beat for each condition that settled.
+  condition's name. A CSV that's asked for is given as many beats as conditions settled.
 - All of that holds with `--summary` too, so it changes no setting, reading or verdict, nor the exit
   code of a series that gets to its end. Such a series prints only the table, and warns of each
   condition that missed after settings were passed over.
