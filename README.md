@@ -172,5 +172,5 @@ values that are handed to the code that prints them.
 - That a miss on a larger panel says whether any setting was passed over.
 - That the search finds a setting on such a panel, when there is one. On 2,000 random rigs with
   tight targets that could be met, at 1,000 samples a beat, it misses in 1.
-  `stet run slow/search_trial.stet` repeats that in 7 to 15 minutes, and fails if the figure has
+  `stet run slow/search_trial.stet` repeats that in 7 to 26 minutes, and fails if the figure has
   changed.
