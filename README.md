@@ -112,8 +112,8 @@ than a millionth of a beat, since no check uses more samples than that.
 
 **Proved**
 
-The proofs start from the rig as it was read, and take the physics as given. They end at the
-values that are handed to the code that prints them.
+These cover the work between reading your input and printing the answer. Reading the rig file and
+the options, the physics, and the printing of reports, the summary and the CSV are only tested.
 - The measured beat has all of its samples, and is the first in a run from rest that agrees with the
   one just before it, within the limits in NOTES.md. The simulation only gives up if no beat
   within `max_beats` does, or if the water boils or a step can't be solved first.
@@ -128,9 +128,10 @@ values that are handed to the code that prints them.
   they don't show that a formula is the right one, or how much it rounds.
 - A knob is always at a position that its dial has, and any other position is refused. The search
   changes nothing but the knobs' positions, and `--as-set` changes none.
-- If the search says that it tried every setting, none that settles misses fewer targets than the
-  one chosen. Unless it also says that some were passed over, the rig settles at them all. What it
-  says goes with every miss that it ends in, and with no other report.
+- A report says how much the search tried exactly when the search ends with a miss.
+- If it says that every setting was tried, none that settles misses fewer targets than the one
+  chosen. Unless it also says that some were passed over, the rig settles at them all. That the
+  search covers each unlocked knob's whole dial, and counts a setting's misses rightly, is only tested.
 - A target is marked as met exactly when the reading of its own quantity, rounded to two places, is
   within its tolerance.
 - The verdicts, measurements, volumes, waveforms and CSV are all for the settings in the report. A
@@ -141,14 +142,16 @@ values that are handed to the code that prints them.
 - A series runs each condition once, in order, by the same code as a plain rig, so what's proved of a
   report holds for each. Its rig has the condition's own fields, and the rest are the file's. It
   starts from the settings of the last one that settled, or else from the starting positions.
-- The summary is given a row for each condition, in order, with the same settings, readings and
-  verdicts as its report. Its cells show any miss, warning, unmeasured leakage or failure to settle.
+- The summary has a row for each condition, in order, made from the same settings, readings and
+  verdicts as its report. The row shows any miss, time step warning, unmeasured leakage or failure
+  to settle.
 - A series that gets to its end exits with 3 if any condition didn't settle, else with 1 if any target
-  was missed, else with 0. It saves no CSV if none settled, and a beat in the CSV goes with its own
-  condition's name. A CSV that's asked for is given as many beats as conditions settled.
-- All of that holds with `--summary` too, so it changes no setting, reading or verdict, nor the exit
-  code of a series that gets to its end. Such a series prints only the table, and warns of each
-  condition that missed after settings were passed over.
+  was missed, else with 0.
+- A series' CSV has as many beats as there were conditions that settled, and each beat goes with its
+  own condition's name. If none settled, it isn't saved.
+- From the same rig and starting positions, `--summary` changes no setting, reading or verdict, nor
+  the exit code of a series that gets to its end. Such a series prints the table and no reports, and
+  warns of each condition that missed after settings were passed over.
 
 **Checked on every run,** with a proof that the check can't be skipped
 - The search leaves a locked knob where it is.
@@ -164,8 +167,8 @@ values that are handed to the code that prints them.
   and the charts.
 - That a series prints the same reports, and saves the same samples, as running each condition by
   hand, and that the summary's numbers and counts of misses read as they do in the reports.
-- That `--summary` saves the same CSV, byte for byte, gives no needless warning, and is refused
-  without a whole series.
+- That `--summary` starts from the same rig and `--set` positions, saves the same CSV, byte for byte,
+  gives no needless warning, and is refused without a whole series.
 - The rest of the time step warning, exit codes 2 and 4, and a single run's 3.
 - That the search tries every setting before it reports a miss, if the unlocked knobs have at most
   500 combinations, and that it chooses the nearest of those with the fewest misses.
