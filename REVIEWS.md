@@ -6,8 +6,9 @@
 - 150 random series, with and without `--summary`, against running each condition by hand. They had
   locked knobs, `--set`, `--as-set`, valves that never seat and conditions that don't settle. The
   reports, table cells, warnings, CSV and exit codes all matched.
-- 400 random rigs. Of the 386 that settled, every CSV gave the printed volumes. 91 reports with no
-  warning were compared with 200,000 samples a beat, and were within 4% (or 0.1, near 0).
+- 400 random rigs. Of the 387 that settled, every CSV gave the printed volumes. 91 reports with no
+  warning were compared with 200,000 samples a beat, and were within 4% (or 0.1, near 0). One more
+  had no warning, but didn't settle with that many.
 - 1,500 very stiff rigs, with no step that couldn't be solved, and 4,000 with absurd numbers, with no
   panic or NaN. 374 searches for reachable targets, from the ends of the dials, met them all.
 - Misspelled, repeated, null and over-precise fields, a byte-order mark, a file cut short, odd names
