@@ -1,10 +1,5 @@
 # Notes
 
-## Open questions
-- Should the summary's table itself say that settings were passed over? Only a report says so, and
-  `--summary` leaves the reports out, but rule 7 says that a miss never hides it. The table has to
-  keep its columns and layout, so for now it's said on standard error. A pinned-up table lacks it.
-
 ## Rules that must always hold
 1. My measurements come from one whole beat, and only after the rig has settled. If it doesn't
    settle, I get no numbers.
@@ -24,6 +19,10 @@
    numbers, and no miss, warning, unmeasured leakage or failure to settle is left out.
 10. Asking for the summary never changes a setting, a reading, a verdict, the saved samples or the
     exit code.
+11. I get no numbers while a chamber is still filling or draining, whatever its size.
+12. Warning or no warning, if a verdict would change with eight times the samples (up to 1,000,000),
+    the report names its reading.
+13. A condition or CSV file that I ask for is never silently dropped.
 
 ## Other rules
 - The valve under test is the one that the piston ejects through (the aortic or pulmonary position).
@@ -48,7 +47,7 @@
   targets aren't both missed a little to share the blame.
 - `--set` says where a knob is now, so "turn from" starts there.
 - The search passes over settings at which the rig doesn't settle. If it finds none that does, the
-  message is about the starting one.
+  message is about the starting one. It shows no progress.
 - When a search ends with a miss, a line under the targets says that every setting was tried, if the
   unlocked knobs have at most 500 combinations or none is unlocked, and otherwise that there are too
   many. A second says that some were passed over, if the rig didn't settle, for any reason, at one
@@ -60,14 +59,19 @@
   rig doesn't settle, with half the samples (twice, if there are under 200) or with eight times as
   many (up to 1,000,000). The phases' times aren't checked. It doesn't change the exit code.
 - In that second check only, a reading also counts as moved if its target changes between met and
-  missed, either way. It gets one line, in the usual place. If the first check finds anything, its
-  lines are the whole warning. A rig that already has 1,000,000 samples gets only the first.
+  missed, either way. It gets one line, in the usual place. A rig that already has 1,000,000 samples
+  gets only the first check.
+- If the first check finds anything, its lines come first, and the second looks only at the verdicts.
+  It adds a line for each reading whose verdict changes, even one that the first check named, or else
+  says that the rig doesn't settle. With no targets, it's left out.
 - Positions have up to four decimal places and targets two, and both are within a billion of 0.
   `samples_per_beat` is from 100 to 1,000,000, and `beats_per_minute` is at most 10,000.
 - A drawn stroke that's finer than the time step is accepted.
 - A knob's calibration has to rise or fall all the way. A knob has to set something, and may set
   several parts of one kind.
 - `--csv` replaces its file, but never the rig file.
+- A second `--condition` or `--csv` is refused with 2, even with the same value, before any file is
+  read or written. The other options can be repeated.
 - A condition's field may be left out, but not null, and so may `conditions`. `"targets": []` gives a
   condition no targets. Names that differ only in case are different names.
 - `--condition` still checks every condition in the file. It's refused if the file has none.
@@ -76,6 +80,6 @@
   ends a single report quietly by SIGPIPE. With `--summary`, the table is all that's printed, so a
   loss is only found after every condition has run.
 - With `--summary`, standard error names each condition whose report would have said that settings
-  were passed over. It says nothing of whether every setting was tried.
+  were passed over. It says nothing of whether every setting was tried, and the table says neither.
 - `--summary` without a whole series is refused once the rig file has been read, so a mistake in the
   file is reported first, and one in `--set` or in `--condition`'s name isn't.
