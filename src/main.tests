@@ -790,3 +790,38 @@ test "the help lists --summary" with scenarios {
       == "print a series' summary without its reports"
   })
 }
+
+const at_tuned_settings = "--as-set --set stroke=82 --set air=7 --set resistance=5.2"
+
+const still_changing = "the rig didn't settle: the beats were still changing after 500 of them; "
+  + "raise max_beats or samples_per_beat"
+
+const vast_air_knob: (Str, Str) = ("[[1, 200], [15, 3000]]", "[[1, 1e18], [15, 2e18]]")
+
+test "a vast chamber that's still filling gives no numbers" with scenarios {
+  set_time_limit(120s)
+  changes: List<(Str, Str)> = [
+    (`"air_ml": 100`, `"air_ml": 1e16`),
+    (`"air_ml": 100`, `"air_ml": 1e17`),
+    (`"wall_ml_per_mmhg": 0.05`, `"wall_ml_per_mmhg": 1e15`),
+    vast_air_knob,
+  ]
+  with_example([changes[each(0..changes.size)]], () => {
+    expect run_command("rig.json {at_tuned_settings}") == refused(3, still_changing)
+  })
+}
+
+test "a series with a vast chamber that's still filling gives no numbers" with scenarios {
+  set_time_limit(120s)
+  with_series([normal, `{"name": "fast", "beats_per_minute": 120}`], [vast_air_knob], () => {
+    stdout = summary_start + """
+        normal          -    -           -      -          -         -           -           -           -         -  NOT SETTLED
+        fast            -    -           -      -          -         -           -           -           -         -  NOT SETTLED
+
+      """
+    stderr = "valvebench: condition normal: {still_changing}\n"
+      + "valvebench: condition fast: {still_changing}\n"
+    expect run_command("rig.json --summary {at_tuned_settings}")
+      == CommandResult { exit_code: 3, stdout, stderr }
+  })
+}
