@@ -1,6 +1,7 @@
 import random { Rng }
 import ./benches { plain_circuit }
 import ./readings
+import ./settling
 
 type Size3 = small | medium | large
 
@@ -227,4 +228,72 @@ test "a sudden pull on trapped air that stops short of boiling is solved" {
   var state = rig.at_rest(), workspace = Workspace(state)
   rig.step(edit state, edit workspace, rig.pump.stored_ml(pressure) - rig.pump.stored_ml(10.0))
   expect state.pressures[1].is_near(pressure, 1e-6)
+}
+
+type Pumping = forward | backward | nowhere
+
+// The pump's chamber is at 0, and the two sections' are at 1 and 2.
+fn rig_with_chamber(chamber: Chamber, at: Int, pumping: Pumping) -> Circuit {
+  var rig = Circuit { ..plain_circuit(), samples_per_beat: 200 }
+  rig.pump.air_ml = 100.0
+  rig.sections[0].chamber.air_ml = 100.0
+  rig.sections.push(rig.sections[0])
+  if at == 0 { rig.pump = chamber } else { rig.sections[at - 1].chamber = chamber }
+  match pumping {
+    :forward => {}
+    :backward => {
+      // With both valves stuck ajar, a slow push and a quick pull draw water back round the loop.
+      rig.shape = :sine(stroke.Sine { systole: 0.8 })
+      rig.inlet = Valve { ..rig.inlet, leak_area_cm2: 0.2, cracking_mmhg: 1e6 }
+      rig.valve = Valve { ..rig.valve, leak_area_cm2: 1.5, cracking_mmhg: 1e6 }
+    }
+    :nowhere => rig.valve = Valve { ..rig.valve, leak_area_cm2: 0.0, cracking_mmhg: 1e6 }
+  }
+
+  rig
+}
+
+// What a flow meter on each passage would read over this beat of a run from rest.
+fn metered_ml(rig: Circuit, beat: Int) -> List<F64> {
+  var state = rig.at_rest()
+  for _ in 1..beat { _ = rig.run_beat(edit state) }
+  var workspace = Workspace(state), meters = List.filled(state.flows.size, 0.0), travel = 0.0
+  for index in 1..=rig.samples_per_beat {
+    before = replace(edit travel, rig.shape.travel(F64(index) / F64(rig.samples_per_beat)))
+    rig.step(edit state, edit workspace, rig.stroke_ml * (travel - before))
+    for i, edit meter in meters { meter += state.flows[i] * rig.step_seconds() }
+  }
+
+  meters
+}
+
+// Whether as much water leaves each chamber as enters it, to 1/100,000 of the stroke.
+fn is_balanced(rig: Circuit, beat: Int) -> Bool {
+  meters = metered_ml(rig, beat)
+  every i in 1..meters.size { meters[i - 1].is_near(meters[i], rig.stroke_ml / 100_000.0) }
+}
+
+test "a rig has settled only when no chamber is filling or draining, whatever its size" {
+  set_time_limit(120s)
+  size = 10.0.powi(each(-1, 3, 6, 9, 12, 13, 14, 15, 16, 17, 18, 19, 20, 30, 100, 300))
+  chamber = each(
+    Chamber { air_ml: size, wall_ml_per_mmhg: 0.05 },
+    Chamber { air_ml: 0.0, wall_ml_per_mmhg: size },
+  )
+  rig = rig_with_chamber(chamber, each(0..3), each(Pumping.all))
+  settled = settling.settle(rig, 60) catch e {
+    // Size alone is no reason to refuse a rig. By this beat, these ones' waveforms repeat.
+    expect e is :still_changing(_) and not is_balanced(rig, 60)
+    return
+  }
+
+  expect is_balanced(rig, settled.number)
+}
+
+test "those rigs do fill, drain and leave alone a vast chamber" {
+  (pumping, gain_sign) = each((Pumping.forward, 1.0), (Pumping.backward, -1.0))
+  vast = Chamber { air_ml: 1e20, wall_ml_per_mmhg: 0.05 }
+  meters = metered_ml(rig_with_chamber(vast, 2, pumping), 20)
+  expect gain_sign * (meters[2] - meters[3]) > 1.0
+  expect metered_ml(rig_with_chamber(vast, 2, :nowhere), 20)[2].is_near(0.0, 1e-6)
 }
