@@ -30,7 +30,8 @@
 - Air follows Boyle's law at sea level.
 - A beat runs from the start of one stroke to the start of the next, and every run starts from rest.
 - Two beats agree when each sample's pressures are within 0.01 mmHg, its flow is within 0.1 mL/s,
-  and each chamber ends with the same water, to 1/100,000 of the stroke. The later one is measured.
+  and each chamber ends with the same water, to 1/100,000 of the stroke. That water is counted from
+  the flows in and out, and not from the chamber's pressure. The later beat is measured.
 - Forward flow is any sample whose water goes forward. Closing runs from the end of forward flow
   until the leaflets first seat, even if that's early in the next beat, and the rest is leakage. So a
   valve that never seats has no leakage, unless it has no forward flow either.

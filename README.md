@@ -117,6 +117,8 @@ the options, the physics, and the printing of reports, the summary and the CSV a
 - The measured beat has all of its samples, and is the first in a run from rest that agrees with the
   one just before it, within the limits in NOTES.md. The simulation only gives up if no beat
   within `max_beats` does, or if the water boils or a step can't be solved first.
+- When beats are compared, every chamber's water is a count of the flows in and out of it, which
+  each step adds to.
 - It only gives up on a step after 100 rounds of the solver, or on an answer that boils the water,
   is over a billion mmHg or sends over a liter through the valve in one sample.
 - Every sample of a beat, including the first, is in exactly one phase, as NOTES.md defines them.
@@ -159,6 +161,8 @@ the options, the physics, and the printing of reports, the summary and the CSV a
 **Only tested**
 - The physics, against textbook formulas, and that no water is made or lost. It hasn't been
   compared with a real bench, so treat its settings as a place to start.
+- That the count of water shows a chamber that's still filling or draining, by over 1/100,000 of
+  the stroke in a beat, however large it is. That's tried with an air or a wall of up to 1e300.
 - That 100 rounds of the solver are enough for a sound rig, on 1,000 random ones. Above about 20
   atmospheres, rounding can keep the solver from finishing a step.
 - That the rig file, `--set` and `--condition` are read rightly, and that each number and each knob's

@@ -47,8 +47,14 @@ pub data Sample {
 }
 
 // `pressures` has the reservoir at both ends, and the chambers between. `flows[i]` runs from
-// `pressures[i]` to `pressures[i + 1]`.
-pub data State { pressures: List<F64>, flows: List<F64>, inlet_opening: F64, valve_opening: F64 }
+// `pressures[i]` to `pressures[i + 1]`, and `passed_ml[i]` is its net volume since rest.
+pub data State {
+  pressures: List<F64>,
+  flows: List<F64>,
+  passed_ml: List<F64>,
+  inlet_opening: F64,
+  valve_opening: F64,
+}
 
 pub type Breakdown = cavitation | unsolvable
 
@@ -70,21 +76,23 @@ pub fn Circuit.at_rest(self) -> State {
   State {
     pressures: List.filled(@sections.size + 3, @reservoir_mmhg),
     flows: List.filled(@sections.size + 2, 0.0),
+    passed_ml: List.filled(@sections.size + 2, 0.0),
     inlet_opening: 0.0,
     valve_opening: 0.0,
   }
 }
 
-// The water in each chamber, starting with the pump's.
-pub fn Circuit.stored_ml(self, state: State) -> List<F64> {
+// The water that each chamber has gained since rest, at the end of a beat, starting with the
+// pump's. It's counted from the flows, since a large enough chamber fills without its pressure
+// changing by as much as a float can show.
+pub fn Circuit.gained_ml(self, state: State) -> List<F64> {
   // No chamber is left out when two beats are compared.
   claim result.size == @sections.size + 1
-  claim identical(result[0], @pump.stored_ml(state.pressures[1]))
-  claim every i, section in @sections {
-    identical(result[i + 1], section.chamber.stored_ml(state.pressures[i + 2]))
+  claim every i, water in result {
+    identical(water, state.passed_ml[i] - state.passed_ml[i + 1])
   }
 
-  List.filled_by(@sections.size + 1, i => @chamber(i + 1).stored_ml(state.pressures[i + 1]))
+  List.filled_by(@sections.size + 1, i => state.passed_ml[i] - state.passed_ml[i + 1])
 }
 
 // Runs from the start of one stroke to the start of the next.
@@ -165,6 +173,13 @@ fn Circuit.step(self, edit state: State, edit workspace: Workspace, pushed_ml: F
     }
   }
 
+  // Each passage's count of water goes up by what its own flow carried.
+  claim if succeeds {
+    every i, water in state.passed_ml {
+      identical(water, (old state.passed_ml)[i] + state.flows[i] * @step_seconds())
+    }
+  }
+
   seconds = @step_seconds()
   state.inlet_opening = state.move_valve(@inlet, 0, state.inlet_opening, seconds)
   state.valve_opening = state.move_valve(@valve, 1, state.valve_opening, seconds)
@@ -187,6 +202,7 @@ fn Circuit.step(self, edit state: State, edit workspace: Workspace, pushed_ml: F
 
   for i, pressure in workspace.pressures { state.pressures[i] = pressure }
   for i, flow in workspace.flows { state.flows[i] = flow }
+  for i, edit water in state.passed_ml { water += state.flows[i] * seconds }
 }
 
 // Moves the leaflets of the valve that carries `flows[index]`, and returns their new opening.

@@ -27,6 +27,11 @@ fn Piece.section(self) -> Section {
   }
 }
 
+// The water in each chamber, going by its pressure.
+fn Circuit.stored_ml(self, state: State) -> List<F64> {
+  List.filled_by(@sections.size + 1, i => @chamber(i + 1).stored_ml(state.pressures[i + 1]))
+}
+
 test "no water is made or lost" (first: Piece, second: Piece?, leak: Size3) {
   var rig = Circuit { ..plain_circuit(), sections: [first.section()], samples_per_beat: 200 }
   if second is some(piece) { rig.sections.push(piece.section()) }
@@ -41,6 +46,9 @@ test "no water is made or lost" (first: Piece, second: Piece?, leak: Size3) {
   }
 
   for i, water in rig.stored_ml(state) { expect water.is_near(expected[i], 1e-6) }
+  for i, gained in rig.gained_ml(state) {
+    expect gained.is_near(rig.stored_ml(state)[i] - rig.stored_ml(rig.at_rest())[i], 1e-6)
+  }
 }
 
 // With both ends sealed, the samples alone say where all of the water is.

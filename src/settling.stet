@@ -7,8 +7,8 @@ const agreeing_share_of_stroke = 1e-5
 
 pub type BeatCount = Int where it >= 2, "must be at least 2, so that two beats can be compared"
 
-// `stored_ml` is the water in each chamber at the end of the beat.
-pub data Beat { samples: List<Sample>, stored_ml: List<F64> }
+// `gained_ml` is the water that each chamber has gained since rest, at the end of the beat.
+pub data Beat { samples: List<Sample>, gained_ml: List<F64> }
 
 pub type SettledBeat {
   pub readonly circuit: Circuit,
@@ -52,14 +52,14 @@ spec fn state_after(rig: Circuit, beats: Int) -> State? {
 fn one_beat(rig: Circuit, start: State) -> (Beat, State)? {
   var state = copy start
   samples = rig.run_beat(edit state) catch _ { return none }
-  (Beat { samples, stored_ml: rig.stored_ml(state) }, state)
+  (Beat { samples, gained_ml: rig.gained_ml(state) }, state)
 }
 
 // The rule in NOTES.md. It has its own copy of each limit, so that a slip in the code's shows.
 pub spec fn are_alike(a: Beat, b: Beat, stroke_ml: F64) -> Bool {
   a.samples.size == b.samples.size
-    and a.stored_ml.size == b.stored_ml.size
-    and (every i, water in a.stored_ml { (water - b.stored_ml[i]).abs() <= 0.00001 * stroke_ml })
+    and a.gained_ml.size == b.gained_ml.size
+    and (every i, water in a.gained_ml { (water - b.gained_ml[i]).abs() <= 0.00001 * stroke_ml })
     and every i, sample in a.samples {
       (sample.upstream_mmhg - b.samples[i].upstream_mmhg).abs() <= 0.01
         and (sample.downstream_mmhg - b.samples[i].downstream_mmhg).abs() <= 0.01
@@ -73,9 +73,9 @@ pub fn beats_agree(a: Beat, b: Beat, stroke_ml: F64) -> Bool {
   claim result == are_alike(a, b, stroke_ml)
 
   a.samples.size == b.samples.size
-    and a.stored_ml.size == b.stored_ml.size
-    and (every i in 0..a.stored_ml.size {
-      (a.stored_ml[i] - b.stored_ml[i]).abs() <= agreeing_share_of_stroke * stroke_ml
+    and a.gained_ml.size == b.gained_ml.size
+    and (every i in 0..a.gained_ml.size {
+      (a.gained_ml[i] - b.gained_ml[i]).abs() <= agreeing_share_of_stroke * stroke_ml
     })
     and (every i in 0..a.samples.size { samples_agree(a.samples[i], b.samples[i]) })
 }
@@ -112,7 +112,7 @@ pub fn settle(rig: Circuit, max_beats: BeatCount) -> SettledBeat {
       fail Unsettled.broke_down(number, e)
     }
 
-    beat = Beat { samples, stored_ml: rig.stored_ml(state) }
+    beat = Beat { samples, gained_ml: rig.gained_ml(state) }
     if previous is some(earlier) and beats_agree(earlier, beat, rig.stroke_ml) {
       return SettledBeat { circuit: rig, number, previous: earlier, beat }
     }

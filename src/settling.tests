@@ -19,7 +19,7 @@ test "the measured beat is the first from rest that agrees with the one just bef
   var state = rig.at_rest(), beats = List<Beat>()
   for _ in 0..settled.number {
     samples = rig.run_beat(edit state)
-    beats.push(Beat { samples, stored_ml: rig.stored_ml(state) })
+    beats.push(Beat { samples, gained_ml: rig.gained_ml(state) })
   }
 
   expect beats.last_items(2) == [settled.previous, settled.beat]
@@ -67,8 +67,8 @@ test "beats agree up to each limit, in either direction, and no further" {
     0 => other.samples[0].upstream_mmhg += share * 0.01
     1 => other.samples[99].downstream_mmhg += share * 0.01
     2 => other.samples[50].flow_ml_per_s += share * 0.1
-    3 => other.stored_ml[0] += share * 80.0 / 100_000.0
-    else => other.stored_ml[1] += share * 80.0 / 100_000.0
+    3 => other.gained_ml[0] += share * 80.0 / 100_000.0
+    else => other.gained_ml[1] += share * 80.0 / 100_000.0
   }
 
   expect beats_agree(beat, other, 80.0) == (share.abs() < 1.0)
