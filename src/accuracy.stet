@@ -27,10 +27,46 @@ spec fn has_same_verdicts(
     }
 }
 
+// Whether the lines name each reading whose verdict changes with eight times the samples, up to
+// 1,000,000, or else say that the rig doesn't settle with that many.
+pub spec fn names_changed_verdicts(
+  lines: [Text],
+  settled: SettledBeat,
+  max_beats: BeatCount,
+  wanted: [Target],
+) -> Bool {
+  fine = min(8 * settled.circuit.samples_per_beat, 1_000_000)
+  fine == settled.circuit.samples_per_beat
+    or wanted.size == 0
+    or names_changes_at(lines, settled, fine, max_beats, wanted)
+}
+
+spec fn names_changes_at(
+  lines: [Text],
+  settled: SettledBeat,
+  other: SamplesPerBeat,
+  max_beats: BeatCount,
+  wanted: [Target],
+) -> Bool {
+  rerun = Circuit { ..settled.circuit, samples_per_beat: other }
+  if settling.settle(rerun, max_beats) returns again {
+    (found, found_again) = (readings.measure(settled), readings.measure(again))
+    every target in wanted {
+      meets(target, found) == meets(target, found_again)
+        or lines.has(
+          moved_line(other, target.of.label, target.of.read(found_again), target.of.read(found))
+        )
+    }
+  } else {
+    lines.has(unsettled_line(other))
+  }
+}
+
 // Returns a line for each reading that depends on the time step, from the first other step that
 // moves any.
 pub fn doubts(settled: SettledBeat, max_beats: BeatCount, wanted: [Target]) -> List<Text> {
   claim if result.is_empty() { keeps_verdicts(settled, max_beats, wanted) }
+  claim names_changed_verdicts(result, settled, max_beats, wanted)
 
   (quick, fine) = other_sample_counts(settled.circuit.samples_per_beat)
 
@@ -60,12 +96,13 @@ fn differences(
   wanted: [Target],
 ) -> List<Text> {
   claim if result.is_empty() { has_same_verdicts(settled, other, max_beats, wanted) }
+  claim names_changes_at(result, settled, other, max_beats, wanted)
 
   again = settling.settle(
     Circuit { ..settled.circuit, samples_per_beat: other },
     max_beats,
   ) catch _ {
-    return ["With {other} samples per beat, the rig doesn't settle."]
+    return [unsettled_line(other)]
   }
 
   found = readings.measure(settled)
@@ -75,18 +112,27 @@ fn differences(
   theirs = checked_readings(found_again)
   var lines = List<Text>()
   for i, (label, value) in checked_readings(found) {
-    invariant if lines.is_empty() {
-      every target in overturned { Int(target.of) >= i }
+    invariant every target in overturned {
+      Int(target.of) >= i
+        or lines.has(
+          moved_line(other, target.of.label, target.of.read(found_again), target.of.read(found))
+        )
     }
 
     if has_moved(value, theirs[i].1) or overturned.any(target => target.of.label == label) {
-      lines.push(
-        "With {other} samples per beat, the {label} is {fixed(theirs[i].1, 2)} and not {fixed(value, 2)}."
-      )
+      lines.push(moved_line(other, label, theirs[i].1, value))
     }
   }
 
   lines
+}
+
+fn moved_line(other: SamplesPerBeat, label: Str, theirs: F64, reported: F64) -> Text {
+  "With {other} samples per beat, the {label} is {fixed(theirs, 2)} and not {fixed(reported, 2)}."
+}
+
+fn unsettled_line(other: SamplesPerBeat) -> Text {
+  "With {other} samples per beat, the rig doesn't settle."
 }
 
 fn has_moved(reading: F64, other: F64) -> Bool {
@@ -96,7 +142,9 @@ fn has_moved(reading: F64, other: F64) -> Bool {
 // Every measurement and volume in the report. One that the beat doesn't have counts as 0.
 fn checked_readings(found: Readings) -> List<(Text, F64)> {
   claim every quantity: Quantity {
-    result.get(Int(quantity)) is some((label, _)) and label == quantity.label
+    result.get(Int(quantity)) is some((label, value))
+      and label == quantity.label
+      and identical(value, quantity.read(found))
   }
 
   var checked = Quantity.all.map(quantity => (Text(quantity.label), quantity.read(found)))

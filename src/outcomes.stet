@@ -78,6 +78,14 @@ pub fn run(start: Rig, as_set: Bool) -> Outcome {
     }
   }
 
+  // With a warning, it names each reading whose verdict that step would change.
+  claim before report.step_warning(shown) {
+    any report.settings(_, bench) returned _ {
+      bench.settle() returns settled
+        and accuracy.names_changed_verdicts(shown, settled, bench.max_beats(), bench.targets())
+    }
+  }
+
   // The findings are what the report was given, so a summary can't say anything else.
   claim if succeeds {
     kept = result.findings
