@@ -100,9 +100,11 @@ Start from a copy of examples/aortic.json. The water goes round one loop:
 \* A number, or the name of the knob that sets it.
 
 The report starts with a warning if a reading moves by over 2% with a longer or a much shorter time
-step, or if the much shorter one changes a target between met and missed. Raise `samples_per_beat`
-until that goes away. Even with no warning, a reading can be off by a few percent, so a still shorter
-step can change a close verdict. NOTES.md defines the phases and the measurements.
+step, or if the much shorter one changes a target between met and missed. It may not list every
+reading that moves, but it names each one whose verdict changes, or else says that the rig doesn't
+settle with that step. Raise `samples_per_beat` until the warning goes away. Even with no warning, a
+reading can be off by a few percent, so a still shorter step can change a close verdict. NOTES.md
+defines the phases and the measurements.
 
 A drawn stroke may be finer than the time step, but the piston's travel is only read once a sample.
 A spike narrower than an eighth of a sample can be stepped over with no warning. So can one narrower
@@ -139,7 +141,8 @@ the options, the physics, and the printing of reports, the summary and the CSV a
 - The verdicts, measurements, volumes, waveforms and CSV are all for the settings in the report. A
   single run that gets to its end exits with 0 if every verdict is met, and otherwise with 1.
 - If a report has no warning, each target gets the same verdict with eight times the samples, or with
-  1,000,000 if that's fewer.
+  1,000,000 if that's fewer. If it has one, the warning is given a line for each reading whose verdict
+  changes with that many, or, if the rig has targets and doesn't settle then, a line that says so.
 - The only file that's written is the CSV, and only after it was found not to be the rig file.
 - A series runs each condition once, in order, by the same code as a plain rig, so what's proved of a
   report holds for each. Its rig has the condition's own fields, and the rest are the file's. It

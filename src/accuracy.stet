@@ -63,7 +63,7 @@ spec fn names_changes_at(
 }
 
 // Returns a line for each reading that depends on the time step, from the first other step that
-// moves any.
+// moves any. If that's the quick check, a line follows for each verdict that the fine one changes.
 pub fn doubts(settled: SettledBeat, max_beats: BeatCount, wanted: [Target]) -> List<Text> {
   claim if result.is_empty() { keeps_verdicts(settled, max_beats, wanted) }
   claim names_changed_verdicts(result, settled, max_beats, wanted)
@@ -72,11 +72,10 @@ pub fn doubts(settled: SettledBeat, max_beats: BeatCount, wanted: [Target]) -> L
 
   // The quick check is too rough to question a verdict.
   lines = differences(settled, quick, max_beats, [])
-  if lines.is_empty() and fine is some(other) {
-    return differences(settled, other, max_beats, wanted)
-  }
-
-  lines
+  other = fine else return lines
+  if lines.is_empty() { return differences(settled, other, max_beats, wanted) }
+  if wanted.is_empty() { return lines }
+  lines + differences(settled, other, max_beats, wanted, only_verdicts: true)
 }
 
 // Half the samples is a quick check, and mostly shows about how large the solver's error is. But
@@ -88,12 +87,13 @@ fn other_sample_counts(used: SamplesPerBeat) -> (SamplesPerBeat, SamplesPerBeat?
 }
 
 // However little a reading moves, it gets a line if that changes the verdict of a target in
-// `wanted`.
+// `wanted`. With `only_verdicts`, no other reading gets one.
 fn differences(
   settled: SettledBeat,
   other: SamplesPerBeat,
   max_beats: BeatCount,
   wanted: [Target],
+  only_verdicts: Bool = false,
 ) -> List<Text> {
   claim if result.is_empty() { has_same_verdicts(settled, other, max_beats, wanted) }
   claim names_changes_at(result, settled, other, max_beats, wanted)
@@ -119,7 +119,8 @@ fn differences(
         )
     }
 
-    if has_moved(value, theirs[i].1) or overturned.any(target => target.of.label == label) {
+    is_overturned = overturned.any(target => target.of.label == label)
+    if is_overturned or (not only_verdicts and has_moved(value, theirs[i].1)) {
       lines.push(moved_line(other, label, theirs[i].1, value))
     }
   }

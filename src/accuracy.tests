@@ -168,13 +168,47 @@ test "a verdict that only the quick check would change isn't doubted" {
   expect doubts(runs[1], 100, [target]) == []
 }
 
-test "if the quick check finds anything, its lines are the whole warning" {
-  settled = tuned_example(300)
-  fine = tuned_example(2400)
-  target = target_between(:systolic_mmhg, settled, fine)
-  expect not target.judge(readings.measure(fine)).is_met
-  quick = differences(settled, 150, 100, [])
-  expect not quick.is_empty() and doubts(settled, 100, [target]) == quick
+test "the quick check's lines are followed by one for each changed verdict, and no other" {
+  used = each(100, 300)
+  (settled, fine) = (tuned_example(used), tuned_example(8 * used))
+  (found, found_again) = (readings.measure(settled), readings.measure(fine))
+  quick = differences(settled, other_sample_counts(used).0, 100, [])
+  expect not quick.is_empty()
+
+  var wanted = List<Target>(), expected = copy quick
+  for of in Quantity.all {
+    if each(false, true) {
+      // This is met at both steps, or missed at both.
+      wanted.insert(0, Target { of, value: 100, tolerance: 50 })
+      continue
+    }
+
+    is_met_now = wanted.size % 2 == 0
+    wanted.insert(
+      0,
+      if is_met_now {
+        target_between(of, settled, fine)
+      } else {
+        target_between(of, fine, settled)
+      },
+    )
+    (theirs, ours) = (fixed(of.read(found_again), 2), fixed(of.read(found), 2))
+    expected.push("With {8 * used} samples per beat, the {of.label} is {theirs} and not {ours}.")
+  }
+
+  expect doubts(settled, 100, wanted) == expected
+}
+
+test "a changed verdict gets its line even if the quick check named that reading" {
+  var built = rig.parse(aortic_file()).with_clicks([104, 12, 52]).circuit()
+  built.valve.closing_ms = 150.0
+  built.sections[0].chamber.air_ml = 20.0
+  runs =
+    [200, 1600].map(count => settling.settle(Circuit { ..built, samples_per_beat: count }, 100))
+  lines = doubts(runs[0], 100, [target_between(:diastolic_mmhg, runs[0], runs[1])])
+  named = lines.filter(line => line.contains("the diastolic pressure is"))
+  expect named.map(line => Text(line.cut(',').0))
+    == ["With 100 samples per beat", "With 1600 samples per beat"]
 }
 
 test "each reading whose verdict changes either way gets one line, in its usual place" {
