@@ -894,3 +894,31 @@ test "a warning says if the verdicts couldn't be checked, unless there are none"
       == first_check + "\n  With 8000 samples per beat, the rig doesn't settle."
   })
 }
+
+test "a second --condition or --csv is refused, and nothing is printed or saved" with scenarios {
+  (option, first, second) = each(
+    ("--condition", "normal", "fast_120"),
+    ("--condition", "normal", "normal"),
+    ("--condition", "sleep", "normal"),
+    ("--csv", "a.csv", "b.csv"),
+    ("--csv", "a.csv", "a.csv"),
+  )
+  other = if option == "--csv" { "--as-set --as-set" } else { "--csv b.csv" }
+  with_series([normal, fast], [quick], () => {
+    write_file("plain.json", aortic_file([quick]))
+    write_file("a.csv", "stale\n")
+    file = each("rig.json", "plain.json")
+    expect run_command("{option} {first} {file} {other} {option}{each(" ", "=")}{second}")
+      == refused(2, "{option} was given twice (see --help)")
+    expect read_file("a.csv") == "stale\n" and read_file("b.csv") is none
+  })
+}
+
+test "the other options can be repeated, and a knob's last --set counts" with scenarios {
+  with_series([normal, fast], [quick], () => {
+    once = run_command("rig.json --as-set --summary --set air=7")
+    expect once.exit_code == 1 and row(once.stdout, "normal")[1] == "7"
+    expect run_command("rig.json --as-set --summary --set air=5 --as-set --summary --set air=7")
+      == once
+  })
+}
