@@ -38,7 +38,8 @@ If the valve's leaflets are seated in no sample of the beat, its leakage row end
 `NOT MEASURED: the valve never seats`. Don't record that number as a leakage.
 
 It exits with 0 if every target is met, 1 if one is missed, 2 for bad input, 3 if the rig doesn't
-settle, and 4 if the report or the CSV can't be written.
+settle, and 4 if the report or the CSV can't be written. A second `--csv` or `--condition` is bad
+input, even with the same value.
 
 ## A series of conditions
 
@@ -170,6 +171,7 @@ the options, the physics, and the printing of reports, the summary and the CSV a
   atmospheres, rounding can keep the solver from finishing a step.
 - That the rig file, `--set` and `--condition` are read rightly, and that each number and each knob's
   value reaches its own part of the rig.
+- That a second `--csv` or `--condition` is refused.
 - The printing: that each number is on its own line or in its own column, the words under a miss,
   and the charts.
 - That a series prints the same reports, and saves the same samples, as running each condition by

@@ -281,7 +281,7 @@ fn main() -> u8 {
   claim every run(_) returned exit_code { result == exit_code }
   claim never uses files except [files.read, run]
 
-  options = cli.read<Options>("valvebench") catch e { return cli.report(e) }
+  options = cli.read<Options>("valvebench", reject_repeats: true) catch e { return cli.report(e) }
   run(options) catch e {
     io.report(e.trouble.exit_code, "valvebench: {system.unquoted_line(e.message)}")
   }
