@@ -922,3 +922,23 @@ test "the other options can be repeated, and a knob's last --set counts" with sc
       == once
   })
 }
+
+test "a CSV that isn't saved because the report's reader left is never lost quietly"
+    with scenarios {
+  with_series([normal, fast], [quick], () => {
+    write_file("plain.json", aortic_file([quick]))
+    write_file("beat.csv", "stale\n")
+    asked = each("plain.json", "rig.json --condition normal", "rig.json", "rig.json --summary")
+    process = start_command("{asked} --as-set --csv beat.csv")
+    process.close_output()
+    expect process.wait_for_exit(10s) == 4 and read_file("beat.csv") == "stale\n"
+  })
+}
+
+test "with no CSV to save, a single report whose reader left ends quietly" with scenarios {
+  with_example([quick], () => {
+    process = start_command("rig.json --as-set")
+    process.close_output()
+    expect process.wait_for_exit(10s) == 141
+  })
+}
