@@ -77,9 +77,10 @@
   condition no targets. Names that differ only in case are different names.
 - `--condition` still checks every condition in the file. It's refused if the file has none.
 - A series prints each report as it's ready, and saves the CSV after the summary. If any printing is
-  lost, it stops there with 4, and saves no CSV. That includes a closed pipe, as after `| head`, which
-  ends a single report quietly by SIGPIPE. With `--summary`, the table is all that's printed, so a
-  loss is only found after every condition has run.
+  lost, it stops there with 4, and saves no CSV. With `--summary`, the table is all that's printed,
+  so a loss is only found after every condition has run.
+- A closed pipe, as after `| head`, is lost printing too, for a series or a single report with `--csv`:
+  it says so, exits with 4 and saves no CSV. Any other report ends quietly by SIGPIPE.
 - With `--summary`, standard error names each condition whose report would have said that settings
   were passed over. It says nothing of whether every setting was tried, and the table says neither.
 - `--summary` without a whole series is refused once the rig file has been read, so a mistake in the

@@ -140,7 +140,8 @@ the options, the physics, and the printing of reports, the summary and the CSV a
 - A target is marked as met exactly when the reading of its own quantity, rounded to two places, is
   within its tolerance.
 - The verdicts, measurements, volumes, waveforms and CSV are all for the settings in the report. A
-  single run that gets to its end exits with 0 if every verdict is met, and otherwise with 1.
+  single run that gets to its end exits with 0 if every verdict is met, and otherwise with 1. It
+  only gets there after saving the CSV, if you asked for one.
 - If a report has no warning, each target gets the same verdict with eight times the samples, or with
   1,000,000 if that's fewer. If it has one, the warning is given a line for each reading whose verdict
   changes with that many, or, if the rig has targets and doesn't settle then, a line that says so.
@@ -171,7 +172,8 @@ the options, the physics, and the printing of reports, the summary and the CSV a
   atmospheres, rounding can keep the solver from finishing a step.
 - That the rig file, `--set` and `--condition` are read rightly, and that each number and each knob's
   value reaches its own part of the rig.
-- That a second `--csv` or `--condition` is refused.
+- That a second `--csv` or `--condition` is refused, and that a closed pipe doesn't drop the CSV
+  without a word.
 - The printing: that each number is on its own line or in its own column, the words under a miss,
   and the charts.
 - That a series prints the same reports, and saves the same samples, as running each condition by

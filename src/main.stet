@@ -77,7 +77,8 @@ fn lost_report(cause: io.Error) -> Failure {
   Failure { trouble: :output_lost, message: "the report is incomplete: {cause}" }
 }
 
-// Unlike `io.with_stdout`, this fails if a pipe's reader leaves partway through a series.
+// If a pipe's reader has left, `io.with_stdout` ends the program quietly. This fails instead, so
+// that a later condition or a CSV isn't dropped without a word.
 fn print_part(text: Str) {
   io.write_stdout(text) catch e { fail lost_report(e) }
 }
@@ -104,6 +105,7 @@ fn run_single(start: Rig, options: Options) -> u8 {
     any outcomes.run(_, _) returned outcome { identical(beat, outcome.settled) }
   }
 
+  claim if succeeds and options.csv is not none { save_csv returned _ }
   claim if succeeds {
     any report.verdicts(shown, _) returned _ {
       result == if shown.all(verdict => verdict.is_met) { 0 } else { 1 }
@@ -114,8 +116,13 @@ fn run_single(start: Rig, options: Options) -> u8 {
     fail Failure { trouble: :unsettled, message: "the rig didn't settle: {e.message()}" }
   }
 
-  io.with_stdout(add => add(outcome.report)) catch e { fail lost_report(e) }
-  if options.csv is some(file) { save_csv(file.path(), report.samples_csv(outcome.settled)) }
+  if options.csv is some(file) {
+    print_part(outcome.report)
+    save_csv(file.path(), report.samples_csv(outcome.settled))
+  } else {
+    io.with_stdout(add => add(outcome.report)) catch e { fail lost_report(e) }
+  }
+
   if outcome.findings.has_miss() { 1 } else { 0 }
 }
 
