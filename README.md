@@ -87,7 +87,7 @@ Start from a copy of examples/aortic.json. The water goes round one loop:
 
 | Field | What it holds |
 |-|-|
-| `piston` | `beats_per_minute`, `stroke_ml`\* and `shape`. The shape is `{"systole": 0.35}` for half sine waves that eject for that part of the beat, or points of time and travel, both from 0 to 1, as in `[[0, 0], [0.35, 1], [0.7, 0.3], [1, 0]]`. |
+| `piston` | `beats_per_minute`, `stroke_ml`\* and `shape`. The shape is `{"systole": 0.35}` for half sine waves that eject for that part of the beat, or points of time and travel, both from 0 to 1, as in `[[0, 0], [0.35, 1], [0.7, 0.3], [1, 0]]`. Points are joined by a curve, as described below. |
 | `reservoir_mmhg` | The steady pressure that fills the pump. |
 | `inlet`, `valve` | `open_area_cm2`, `leak_area_cm2` (the gap when shut), and `opening_ms` and `closing_ms`, the leaflets' full travel time under a push of 10 mmHg. Twice the push moves them twice as fast. Optional: `cracking_mmhg` (0), the push needed to start opening, and `length_mm` (20). |
 | `pump_chamber` | A chamber: `wall_ml_per_mmhg`, and optionally `air_ml`\*, the trapped air at room pressure. |
@@ -106,6 +106,20 @@ reading that moves, but it names each one whose verdict changes, or else says th
 settle with that step. Raise `samples_per_beat` until the warning goes away. Even with no warning, a
 reading can be off by a few percent, so a still shorter step can change a close verdict. NOTES.md
 defines the phases and the measurements.
+
+A drawn stroke's points are joined by a smooth curve, and not by straight lines. It's a monotone
+cubic, which passes through each point and never overshoots one. The piston is at rest at the start
+and end of the beat, at each point where it turns around, and all the way between two neighboring
+points with the same travel. So `[[0, 0], [0.35, 1], [1, 0]]` isn't a steady push: it speeds up from
+rest and slows to rest again, and halfway it's 1.5 times as fast as a steady one.
+
+To draw a steady push, put more points along its straight line, with one close to each end. The speed
+is steady from the first of those to the last, and only changes in the short spans at the ends. This
+is the same triangle, with a steady push and a steady return:
+
+    [[0, 0], [0.007, 0.02], [0.343, 0.98], [0.35, 1], [0.363, 0.98], [0.987, 0.02], [1, 0]]
+
+The CSV's `piston_ml` column shows the stroke that was run.
 
 A drawn stroke may be finer than the time step, but the piston's travel is only read once a sample.
 A spike narrower than an eighth of a sample can be stepped over with no warning. So can one narrower
