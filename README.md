@@ -34,6 +34,10 @@ If the search ends with a target missed, lines under the targets say how certain
 | There are too many settings to try them all, so a better one may exist. | They have more. |
 | Some settings were passed over, because the rig didn't settle there. | After either, if that happened at any setting that was tried. A higher `max_beats` may help. |
 
+With more than 500 combinations, when the targets can't all be met, the search sometimes gives up
+more of them than it has to. So a target that's marked as missed may be within reach, along with all
+those that were met.
+
 If the valve's leaflets are seated in no sample of the beat, its leakage row ends with
 `NOT MEASURED: the valve never seats`. Don't record that number as a leakage.
 
@@ -198,7 +202,8 @@ the options, the physics, and the printing of reports, the summary and the CSV a
 - That the search tries every setting before it reports a miss, if the unlocked knobs have at most
   500 combinations, and that it chooses the nearest of those with the fewest misses.
 - That a miss on a larger panel says whether any setting was passed over.
-- That the search finds a setting on such a panel, when there is one. On 2,000 random rigs with
-  tight targets that could be met, at 1,000 samples a beat, it misses in 1.
+- That the search finds a setting on such a panel that meets every target, when there is one. On
+  2,000 random rigs with tight targets that could be met, at 1,000 samples a beat, it misses in 1.
   `stet run slow/search_trial.stet` repeats that in 7 to 26 minutes, and fails if the figure has
-  changed.
+  changed. The figure says nothing of targets that can't all be met, where the search sometimes gives
+  up more of them than it has to.
