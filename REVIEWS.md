@@ -19,7 +19,8 @@
 - The physics' formulas and constants were only read, and not run against a second model.
 
 ### Gaps for the owner to decide
-README.md or NOTES.md allows each of these.
+README.md or NOTES.md allowed each of these. The owner has since decided: 2 is fixed, and 1 and 3 stay
+as built.
 1. **A pinned-up summary can show a miss that isn't certain as a plain miss.** Give
    examples/aortic.json `"max_beats": 12` and one condition, and run it with `--summary`. The row
    says `1 of 3 MISSED`, though all three are met with the default `max_beats`. Only standard error
@@ -60,7 +61,8 @@ This one looked where the one above didn't.
   `--csv out > out`, the CSV replaces the report, and nothing says so.
 
 ### Gaps for the owner to decide
-Nothing in SPEC.md, README.md or NOTES.md rules these out.
+Nothing in SPEC.md, README.md or NOTES.md ruled these out. The owner has since decided: 3 is fixed,
+README.md explains 1 and 4, and 2 stays as built.
 1. **A drawn stroke's points are joined by a curve, and neither README.md nor NOTES.md says so.** Give
    examples/aortic.json the shape `[[0, 0], [0.35, 1], [1, 0]]`, meant as a steady push, and run it
    with `--as-set --set stroke=82 --set air=7 --set resistance=5.2`. The mean drop is 14.62 and the
