@@ -1,15 +1,12 @@
-import ./benches { aortic_file, plain_circuit }
+import ./benches { aortic_file, plain_circuit, tuned_rig }
 import ./phases { Tallies, Tally }
 import ./rig
 
 test "the example's time step is short enough once it's tuned, and only just too long before" {
-  var bench = rig.parse(aortic_file())
+  bench = rig.parse(aortic_file())
   expect doubts(bench.settle(), 500, bench.targets())
     == ["With 32000 samples per beat, the peak pressure drop is 25.72 and not 25.15."]
-  bench.set("stroke", 82)
-  bench.set("air", 7)
-  bench.set("resistance", 5.2)
-  expect doubts(bench.settle(), 500, bench.targets()).is_empty()
+  expect doubts(tuned_rig().settle(), 500, bench.targets()).is_empty()
 }
 
 test "a step that's as long as the leaflets' travel is doubted" {
@@ -133,7 +130,7 @@ test "ringing that both this step and a longer one damp out is doubted" {
 // This doesn't depend on how the check is made. The rigs run from well damped to ringing.
 test "readings that aren't doubted are near those from a far shorter step" {
   set_time_limit(120s)
-  var built = rig.parse(aortic_file()).with_clicks([104, 12, 52]).circuit()
+  var built = tuned_rig().circuit()
   built.beats_per_minute = each(70.0, 120.0)
   built.pump.air_ml = each(20.0, 100.0)
   built.sections[0].chamber.air_ml = each(0.0, 20.0, 200.0)
@@ -150,7 +147,7 @@ test "readings that aren't doubted are near those from a far shorter step" {
 
 // No reading of this rig moves by 2% in either check.
 fn tuned_example(samples_per_beat: SamplesPerBeat) -> SettledBeat {
-  built = rig.parse(aortic_file()).with_clicks([104, 12, 52]).circuit()
+  built = tuned_rig().circuit()
   settling.settle(Circuit { ..built, samples_per_beat }, 100)
 }
 
@@ -200,7 +197,7 @@ test "the quick check's lines are followed by one for each changed verdict, and 
 }
 
 test "a changed verdict gets its line even if the quick check named that reading" {
-  var built = rig.parse(aortic_file()).with_clicks([104, 12, 52]).circuit()
+  var built = tuned_rig().circuit()
   built.valve.closing_ms = 150.0
   built.sections[0].chamber.air_ml = 20.0
   runs =

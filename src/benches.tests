@@ -1,6 +1,7 @@
 // Rigs that several modules' tests share.
 import ./circuit { Circuit, Section }
 import ./parts { Chamber, Fluid, Tube, Valve }
+import ./rig { Rig }
 import ./stroke
 
 pub fn plain_circuit() -> Circuit {
@@ -26,8 +27,10 @@ pub fn plain_circuit() -> Circuit {
 
 const aortic_bytes: [u8] = embed "../examples/aortic.json"
 
-// The example's rig file, with each first text replaced by the second.
-pub fn aortic_file(changes: [(Str, Str)] = []) -> Text {
+// A text to find in the example's rig file, and the text to put in its place.
+pub type Change = (Text, Text)
+
+pub fn aortic_file(changes: [Change] = []) -> Text {
   var text = aortic_bytes.utf8_lossy()
   for (from, to) in changes {
     if not text.contains(from) { panic("the example doesn't have the text to change") }
@@ -37,7 +40,33 @@ pub fn aortic_file(changes: [(Str, Str)] = []) -> Text {
   text
 }
 
-// The same, with `conditions` as the items of its list of conditions.
-pub fn series_file(conditions: Str, changes: [(Str, Str)] = []) -> Text {
-  aortic_file(changes).replace(`"piston":`, "\"conditions\": [{conditions}], \"piston\":")
+// `conditions` is the items of its list of conditions.
+pub fn series_file(conditions: Str, changes: [Change] = []) -> Text {
+  aortic_file(changes + [add_field("conditions", "[{conditions}]")])
+}
+
+// The example leaves out its optional fields, so there's no value to replace. This puts one in
+// front of `piston`, a name that only comes once and is at the file's top level.
+pub fn add_field(name: Str, value: Str) -> Change {
+  (`"piston":`, "\"{name}\": {value}, \"piston\":")
+}
+
+// Most tests ask for fewer samples than the default of 4,000, so that they run quickly.
+pub fn set_samples(count: Int) -> Change { add_field("samples_per_beat", "{count}") }
+
+pub fn set_max_beats(count: Int) -> Change { add_field("max_beats", "{count}") }
+
+pub fn lock(knob: Str) -> Change {
+  ("\"name\": \"{knob}\",", "\"name\": \"{knob}\", \"locked\": true,")
+}
+
+// These options, and `tuned_rig`, put the knobs where the search does for the example.
+pub const at_tuned_settings = "--as-set --set stroke=82 --set air=7 --set resistance=5.2"
+
+pub fn tuned_rig() -> Rig {
+  var bench = rig.parse(aortic_file())
+  bench.set("stroke", 82)
+  bench.set("air", 7)
+  bench.set("resistance", 5.2)
+  bench
 }

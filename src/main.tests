@@ -1,18 +1,12 @@
 // These tests run the real main on a simulated machine.
 import server/scenarios { CommandResult, read_file, run_command, start_command, write_file }
-import ./benches { aortic_file, series_file }
-
-// Puts the example in rig.json with these changes.
-fn with_example(changes: [(Str, Str)], scene: fn()) {
-  scenarios.run(main, autostart: false, files: [("rig.json", aortic_file(changes))], scene)
+import ./benches {
+  Change, aortic_file, at_tuned_settings, lock, series_file, set_max_beats, set_samples,
 }
 
-// The same, with fewer samples to keep the tests quick.
-fn with_rig(changes: [(Str, Str)], scene: fn()) {
-  with_example(
-    changes + [(`"reservoir_mmhg"`, `"samples_per_beat": 1000, "reservoir_mmhg"`)],
-    scene,
-  )
+// Puts the example in rig.json with these changes.
+fn with_example(changes: [Change], scene: fn()) {
+  scenarios.run(main, autostart: false, files: [("rig.json", aortic_file(changes))], scene)
 }
 
 // The words that follow `label` on the first line that starts with it.
@@ -36,7 +30,7 @@ fn refused(exit_code: u8, message: Str) -> CommandResult {
 }
 
 test "the printed phases add up to the whole beat and the net volume" with scenarios {
-  with_rig([], () => {
+  with_example([set_samples(1000)], () => {
     output = run_command("rig.json --as-set --set stroke=70").stdout
     expect row(output, "stroke") == ["70", "70", "mL", "stroke"]
     expect ["forward", "closing", "leakage"].sum(phase => number(output, phase, 2)) == 1000.0
@@ -47,7 +41,7 @@ test "the printed phases add up to the whole beat and the net volume" with scena
 }
 
 test "a rig that hasn't settled gives no numbers" with scenarios {
-  with_rig([(`"inlet"`, `"max_beats": 3, "inlet"`)], () => {
+  with_example([set_samples(1000), set_max_beats(3)], () => {
     expect run_command("rig.json --as-set --csv beat.csv") == refused(
       3,
       "the rig didn't settle: the beats were still changing after 3 of them; "
@@ -58,7 +52,7 @@ test "a rig that hasn't settled gives no numbers" with scenarios {
 }
 
 test "bad input is refused" with scenarios {
-  with_rig([], () => {
+  with_example([set_samples(1000)], () => {
     expect run_command("x") == refused(2, `"x": no such file or folder`)
     expect run_command("rig.json --set air") == refused(2, "--set air: expected KNOB=POSITION")
     expect run_command("rig.json --set air=99")
@@ -67,7 +61,7 @@ test "bad input is refused" with scenarios {
 }
 
 test "the CSV has each sample once, and its phases give the printed volumes" with scenarios {
-  with_rig([], () => {
+  with_example([set_samples(1000)], () => {
     output = run_command("rig.json --as-set --csv beat.csv").stdout
     file = read_file("beat.csv") else panic("it was saved")
     rows = file.lines()[1..].map(line => line.split(',').list())
@@ -81,7 +75,7 @@ test "the CSV has each sample once, and its phases give the printed volumes" wit
 }
 
 test "the CSV never replaces the rig file, and a failure to save it is reported" with scenarios {
-  with_rig([], () => {
+  with_example([set_samples(1000)], () => {
     expect run_command("rig.json --csv ./rig.json")
       == refused(2, "--csv would overwrite the rig file")
     expect run_command("rig.json --as-set --csv nowhere/beat.csv").exit_code == 4
@@ -89,7 +83,7 @@ test "the CSV never replaces the rig file, and a failure to save it is reported"
 }
 
 test "the CSV replaces an older one" with scenarios {
-  with_rig([], () => {
+  with_example([set_samples(1000)], () => {
     write_file("beat.csv", "stale\n")
     _ = run_command("rig.json --as-set --csv beat.csv")
     file = read_file("beat.csv") else panic("it was saved")
@@ -98,7 +92,7 @@ test "the CSV replaces an older one" with scenarios {
 }
 
 test "each target is reported as met or missed, and a miss exits with 1" with scenarios {
-  with_rig([], () => {
+  with_example([set_samples(1000)], () => {
     off = run_command("rig.json --as-set --set stroke=82.5 --set air=12 --set resistance=5.3")
     expect off.exit_code == 1 and off.stdout.contains("Targets: 2 of 3 MISSED")
     expect row(off.stdout, "systolic pressure").join(" ").ends_with("too low")
@@ -111,7 +105,7 @@ test "each target is reported as met or missed, and a miss exits with 1" with sc
 
 test "dialing in the suggested settings gives the very same report" with scenarios {
   set_time_limit(120s)
-  with_rig([], () => {
+  with_example([set_samples(1000)], () => {
     tuned = run_command("rig.json")
     expect tuned.exit_code == 0 and row(tuned.stdout, "stroke").join(" ").ends_with("turn from 60")
     moves = ["stroke", "air", "resistance"].map(knob => "--set {knob}={row(tuned.stdout, knob)[0]}")
@@ -122,14 +116,14 @@ test "dialing in the suggested settings gives the very same report" with scenari
 }
 
 test "a warning about the time step comes first" with scenarios {
-  with_rig([(`"closing_ms": 50`, `"closing_ms": 2`)], () => {
+  with_example([set_samples(1000), (`"closing_ms": 50`, `"closing_ms": 2`)], () => {
     expect run_command("rig.json --as-set").stdout.starts_with("WARNING: the time step")
   })
 }
 
 test "a locked knob is moved by --set, and then the search leaves it there" with scenarios {
   set_time_limit(120s)
-  with_rig([(`"at": 3, "step": 0.5`, `"at": 3, "locked": true, "step": 0.5`)], () => {
+  with_example([set_samples(1000), lock("air")], () => {
     tuned = run_command("rig.json --set air=7 --set stroke=80 --set resistance=5")
     expect tuned.exit_code == 0 and row(tuned.stdout, "air") == ["7", "1400", "mL", "air", "locked"]
     expect row(tuned.stdout, "stroke").join(" ").ends_with("turn from 80")
@@ -137,7 +131,7 @@ test "a locked knob is moved by --set, and then the search leaves it there" with
 }
 
 test "the report has every section, in order, and a single miss exits with 1" with scenarios {
-  with_rig([(`"value": 5,`, `"value": 20,`)], () => {
+  with_example([set_samples(1000), (`"value": 5,`, `"value": 20,`)], () => {
     ran = run_command("rig.json --as-set --set stroke=82.5 --set air=7 --set resistance=5.2")
     titles = ran.stdout.lines().filter(line => not line.is_empty() and not line.starts_with(" "))
     expect titles.map(title => Text(title.cut_text(" (").0)) == [
@@ -154,8 +148,12 @@ test "the report has every section, in order, and a single miss exits with 1" wi
 }
 
 test "a rig that boils its water at every setting gives no numbers" with scenarios {
-  with_rig(
-    [(`"open_area_cm2": 5`, `"open_area_cm2": 0.001`), (`"air_ml": 20`, `"air_ml": 0`)],
+  with_example(
+    [
+      set_samples(1000),
+      (`"open_area_cm2": 5`, `"open_area_cm2": 0.001`),
+      (`"air_ml": 20`, `"air_ml": 0`),
+    ],
     () => {
       expect run_command("rig.json") == refused(
         3,
@@ -171,8 +169,9 @@ test "a rig with no knobs or targets is just measured" with scenarios {
     (`"stroke_ml": "stroke"`, `"stroke_ml": 70`),
     (`"air_ml": "air"`, `"air_ml": 600`),
     (`: "resistance"`, ": 1"),
+    set_samples(1000),
   ])
-  file = example.cut_text(`"knobs"`).0 + `"samples_per_beat": 1000 }`
+  file = example.cut_text(`"knobs"`).0.trim_end().trim_suffix(",") + "}"
   scenarios.run(main, autostart: false, files: [("rig.json", file)], () => {
     ran = run_command("rig.json")
     expect ran.exit_code == 0
@@ -183,7 +182,7 @@ test "a rig with no knobs or targets is just measured" with scenarios {
 }
 
 test "a knob's name may have an equals sign in it" with scenarios {
-  with_rig([(`"air"`, `"a=b"`)], () => {
+  with_example([set_samples(1000), (`"air"`, `"a=b"`)], () => {
     expect row(run_command("rig.json --as-set --set a=b=7").stdout, "a=b")[0] == "7"
   })
 }
@@ -205,14 +204,14 @@ test "the leakage of a valve that never seats is marked as not measured" with sc
 
 test "a perfect seal's leakage is a plain 0" with scenarios {
   with_example([(`"leak_area_cm2": 0.01`, `"leak_area_cm2": 0`)], () => {
-    ran = run_command("rig.json --as-set --set stroke=82 --set air=7 --set resistance=5.2")
+    ran = run_command("rig.json {at_tuned_settings}")
     expect ran.exit_code == 1 and row(ran.stdout, "leakage") == ["0.00", "508.5", "2373"]
   })
 }
 
 test "the leakage is marked just when the CSV shows no seated sample" with scenarios {
   closing = "\"closing_ms\": {each(50, 150, 200, 250, 400)}"
-  with_rig([(`"closing_ms": 50`, closing)], () => {
+  with_example([set_samples(1000), (`"closing_ms": 50`, closing)], () => {
     output = run_command("rig.json --as-set --set resistance={each(0, 3, 6)} --csv beat.csv").stdout
     file = read_file("beat.csv") else panic("it was saved")
     seats = file.lines().any(line => line.split(',').get(6) == "0.000000")
@@ -257,17 +256,9 @@ fn search_notes(output: Str) -> List<Text> {
   lines[last_row + 1..].map(line => Text(line))
 }
 
-const lock_stroke: (Str, Str) = (`"name": "stroke",`, `"name": "stroke", "locked": true,`)
-const lock_air: (Str, Str) = (`"name": "air",`, `"name": "air", "locked": true,`)
-
-const lock_resistance: (Str, Str) =
-  (`"name": "resistance",`, `"name": "resistance", "locked": true,`)
-
-const few_beats: (Str, Str) = (`"inlet"`, `"max_beats": 15, "inlet"`)
-
 test "a miss on a small panel says that settings which didn't settle were passed over"
     with scenarios {
-  with_example([few_beats, lock_stroke, lock_resistance], () => {
+  with_example([set_max_beats(15), lock("stroke"), lock("resistance")], () => {
     ran = run_command("rig.json --set stroke=82 --set resistance=5.2")
     expect ran.exit_code == 1 and row(ran.stdout, "air")[0] == "4.5"
     expect section(ran.stdout, "Targets") == """
@@ -285,7 +276,7 @@ test "a miss on a small panel says that settings which didn't settle were passed
 test "a miss on a large panel says that settings which didn't settle were passed over"
     with scenarios {
   set_time_limit(120s)
-  with_rig([few_beats], () => {
+  with_example([set_samples(1000), set_max_beats(15)], () => {
     expect search_notes(run_command("rig.json").stdout) == [too_many, passed_over]
   })
 }
@@ -294,15 +285,15 @@ test "a miss is certain with 500 settings, and isn't with 501" with scenarios {
   set_time_limit(120s)
   (top, note) = each(("129.8", all_tried), ("130", too_many))
   dial = "0.2, \"calibration\": [[30, 30], [{top}, {top}]]"
-  changes: List<(Str, Str)> = [
+  changes: List<Change> = [
     (`0.5, "calibration": [[30, 30], [130, 130]]`, dial),
     (`{ "of": "systolic_mmhg", "value": 120, "tolerance": 2 },`, ""),
     (`{ "of": "diastolic_mmhg", "value": 80, "tolerance": 2 },`, ""),
     (`"value": 5,`, `"value": 10,`),
-    lock_air,
-    lock_resistance,
+    lock("air"),
+    lock("resistance"),
   ]
-  with_rig(changes, () => {
+  with_example(changes + [set_samples(1000)], () => {
     ran = run_command("rig.json --set air=7 --set resistance=5.2")
     expect ran.exit_code == 1 and row(ran.stdout, "stroke")[0] == top
     expect search_notes(ran.stdout) == [note]
@@ -311,7 +302,7 @@ test "a miss is certain with 500 settings, and isn't with 501" with scenarios {
 
 test "a miss with every knob locked is certain, and --as-set says nothing of a search"
     with scenarios {
-  with_rig([lock_stroke, lock_air, lock_resistance], () => {
+  with_example([set_samples(1000), lock("stroke"), lock("air"), lock("resistance")], () => {
     expect search_notes(run_command("rig.json --as-set").stdout) == []
     expect search_notes(run_command("rig.json").stdout) == [all_tried]
   })
@@ -323,19 +314,19 @@ test "what a search says of a small panel agrees with trying each setting by han
   set_time_limit(120s)
   is_stroke_locked = each(false, true)
   is_air_locked = each(false, true)
-  limits = "\"samples_per_beat\": 100, \"max_beats\": {each(15, 500)}, \"inlet\""
-  var changes: List<(Str, Str)> = [
-    (`"inlet"`, limits),
+  var changes: List<Change> = [
+    set_samples(100),
+    set_max_beats(each(15, 500)),
     (`"open_area_cm2": 5`, each(`"open_area_cm2": 5`, `"open_area_cm2": 0.05`)),
     (`"air_ml": 20`, `"air_ml": 2`),
     (`"at": 60, "step": 0.5`, `"at": 30, "step": 50`),
     (`"at": 3, "step": 0.5`, `"at": 1, "step": 7`),
     (`"tolerance": 2`, each(`"tolerance": 2`, `"tolerance": 70`)),
     (`"tolerance": 0.1`, `"tolerance": 1`),
-    lock_resistance,
+    lock("resistance"),
   ]
-  if is_stroke_locked { changes.push(lock_stroke) }
-  if is_air_locked { changes.push(lock_air) }
+  if is_stroke_locked { changes.push(lock("stroke")) }
+  if is_air_locked { changes.push(lock("air")) }
   with_example(changes, () => {
     var exit_codes = List<Int>()
     for stroke in [30, 80, 130] {
@@ -358,13 +349,13 @@ test "what a search says of a small panel agrees with trying each setting by han
 }
 
 test "a rig whose steps take many rounds to solve is measured" with scenarios {
-  changes: List<(Str, Str)> = [
+  changes: List<Change> = [
     (`"beats_per_minute": 70`, `"beats_per_minute": 120`),
     (`"closing_ms": 50`, `"closing_ms": 30`),
-    (`"inlet"`, `"samples_per_beat": 500, "inlet"`),
+    set_samples(500),
   ]
   with_example(changes, () => {
-    ran = run_command("rig.json --as-set --set stroke=82 --set air=7 --set resistance=5.2")
+    ran = run_command("rig.json {at_tuned_settings}")
     expect ran.stderr == "" and ran.exit_code == 1
     expect section(ran.stdout, "Targets") == """
       Targets: 3 of 3 MISSED
@@ -377,7 +368,7 @@ test "a rig whose steps take many rounds to solve is measured" with scenarios {
 }
 
 // Puts the example in rig.json with these conditions and changes.
-fn with_series(conditions: [Str], changes: [(Str, Str)], scene: fn()) {
+fn with_series(conditions: [Str], changes: [Change], scene: fn()) {
   file = series_file(conditions.join(", "), changes)
   scenarios.run(main, autostart: false, files: [("rig.json", file)], scene)
 }
@@ -385,13 +376,15 @@ fn with_series(conditions: [Str], changes: [(Str, Str)], scene: fn()) {
 const normal = `{"name": "normal"}`
 const fast = `{"name": "fast_120", "beats_per_minute": 120, "shape": {"systole": 0.5}}`
 const too_fast = `{"name": "too-fast", "beats_per_minute": 10000, "samples_per_beat": 500}`
-const quick: (Str, Str) = (`"inlet"`, `"samples_per_beat": 200, "max_beats": 40, "inlet"`)
 
-// Each of those, with the changes that make a plain rig file of it.
-const plain_forms: List<(Str, List<(Str, Str)>)> = [
-  (normal, [quick]),
-  (fast, [quick, (`minute": 70`, `minute": 120`), ("0.35", "0.5")]),
-  (too_fast, [quick, (`minute": 70`, `minute": 10000`), (`beat": 200`, `beat": 500`)]),
+// Few samples keep a series fast, and few beats soon give up on a condition that doesn't settle.
+const short_runs: List<Change> = [set_samples(200), set_max_beats(40)]
+
+// Each of those conditions, with the changes that make a plain rig file of it.
+const plain_forms: List<(Str, List<Change>)> = [
+  (normal, short_runs),
+  (fast, short_runs + [(`minute": 70`, `minute": 120`), ("0.35", "0.5")]),
+  (too_fast, [set_samples(500), set_max_beats(40), (`minute": 70`, `minute": 10000`)]),
 ]
 
 fn name_of(condition: Str) -> Str { condition.split('"').get(3) else panic("its name is first") }
@@ -399,7 +392,7 @@ fn name_of(condition: Str) -> Str { condition.split('"').get(3) else panic("its 
 test "--condition gives the report, CSV and exit code of a plain rig file" with scenarios {
   (condition, changes) = plain_forms[each(0..plain_forms.size)]
   flags = each("--set air=7", "--as-set")
-  with_series(plain_forms.map(form => form.0), [quick], () => {
+  with_series(plain_forms.map(form => form.0), short_runs, () => {
     write_file("plain.json", aortic_file(changes))
     expect run_command("rig.json --condition {name_of(condition)} {flags} --csv one.csv")
       == run_command("plain.json {flags} --csv plain.csv")
@@ -461,9 +454,9 @@ test "a series gives what running each condition by hand does" with scenarios {
   order = each([0, 1, 2], [1, 2, 0], [2, 0, 1], [0, 2, 1])
   forms = order.map(index => plain_forms[index])
   flag = each("", "--as-set")
-  var changes = List<(Str, Str)>()
-  if each(false, true) { changes.push(lock_air) }  // This makes the fast condition miss.
-  with_series(forms.map(form => form.0), changes + [quick], () => {
+  var changes = List<Change>()
+  if each(false, true) { changes.push(lock("air")) }  // This makes the fast condition miss.
+  with_series(forms.map(form => form.0), changes + short_runs, () => {
     var moves = "--set air=7", reports = "", errors = "", exit_code = 0, rows = List<Text>()
     var samples = "condition,time_ms,piston_ml,upstream_mmhg,downstream_mmhg,drop_mmhg,"
       + "flow_ml_per_s,opening,phase\n"
@@ -504,14 +497,14 @@ test "a series exits with its worst condition's code, wherever that comes" with 
     ([free, normal, too_fast], 3),
   ]
   (conditions, exit_code) = cases[each(0..cases.size)]
-  with_series(conditions, [quick], () => {
+  with_series(conditions, short_runs, () => {
     expect run_command("rig.json --as-set").exit_code == exit_code
   })
 }
 
 test "a series whose output is lost exits with 4, even if a condition doesn't settle"
     with scenarios {
-  with_series([too_fast, normal], [quick], () => {
+  with_series([too_fast, normal], short_runs, () => {
     process = start_command("rig.json --as-set --csv series.csv")
     process.close_output()
     expect process.wait_for_exit(10s) == 4 and read_file("series.csv") is none
@@ -530,30 +523,26 @@ test "a series goes on from settings that missed, and its summary has each miss 
       + `{"of": "output_l_per_min", "value": 5, "tolerance": 0.1}]}`,
     `{"name": "Mean", "targets": []}`,
   ]
-  with_series(
-    [conditions.join(",")],
-    [lock_air, (`"inlet"`, `"samples_per_beat": 1000, "inlet"`)],
-    () => {
-      ran = run_command("rig.json --set air=7")
-      expect ran.exit_code == 1
-      expect ran.stdout.contains("  stroke            81  81 mL stroke     turn from 78\n")
-      expect section(ran.stdout, "Summary") == """
-        Summary
-          condition  stroke  air  resistance  L/min  mean drop  area cm2  forward mL  closing mL  leakage mL  regurg %  result
-          low-60.40      78    7         1.2   4.93      13.19      1.72       75.78        4.10        1.24      7.04  1 of 3 MISSED, time step warning
-          mean           81    7         5.3   4.99      14.37      1.71       76.42        2.62        2.53      6.75  met
-          Mean           81    7         5.3   4.91      14.68      1.73       76.43        3.95        2.32      8.21  no targets, time step warning
+  with_series([conditions.join(",")], [lock("air"), set_samples(1000)], () => {
+    ran = run_command("rig.json --set air=7")
+    expect ran.exit_code == 1
+    expect ran.stdout.contains("  stroke            81  81 mL stroke     turn from 78\n")
+    expect section(ran.stdout, "Summary") == """
+      Summary
+        condition  stroke  air  resistance  L/min  mean drop  area cm2  forward mL  closing mL  leakage mL  regurg %  result
+        low-60.40      78    7         1.2   4.93      13.19      1.72       75.78        4.10        1.24      7.04  1 of 3 MISSED, time step warning
+        mean           81    7         5.3   4.99      14.37      1.71       76.42        2.62        2.53      6.75  met
+        Mean           81    7         5.3   4.91      14.68      1.73       76.43        3.95        2.32      8.21  no targets, time step warning
 
-        """
-    },
-  )
+      """
+  })
 }
 
 test "a condition that doesn't settle turns no knob, and the series goes on" with scenarios {
   set_time_limit(120s)
   too_much = `{"name": "20L", "samples_per_beat": 500,`
     + `"targets": [{"of": "output_l_per_min", "value": 20, "tolerance": 0.1}]}`
-  with_series([normal, too_fast, too_much], [(`"inlet"`, `"max_beats": 40, "inlet"`)], () => {
+  with_series([normal, too_fast, too_much], [set_max_beats(40)], () => {
     ran = run_command("rig.json")
     reason = "the beats were still changing after 40 of them; raise max_beats or samples_per_beat"
     expect ran.exit_code == 3
@@ -614,7 +603,7 @@ test "the summary says none for a reading that the report lacks, and needs no kn
 }
 
 test "a series in which nothing settles leaves the CSV alone" with scenarios {
-  with_series([too_fast], [quick], () => {
+  with_series([too_fast], short_runs, () => {
     write_file("old.csv", "stale\n")
     for file in ["old.csv", "new.csv"] {
       ran = run_command("rig.json --as-set --csv {file}")
@@ -627,7 +616,7 @@ test "a series in which nothing settles leaves the CSV alone" with scenarios {
 
 test "a series' CSV never replaces the rig file, and losing it outranks other trouble"
     with scenarios {
-  with_series([too_fast, normal], [quick], () => {
+  with_series([too_fast, normal], short_runs, () => {
     expect run_command("rig.json --csv ./rig.json")
       == refused(2, "--csv would overwrite the rig file")
     ran = run_command("rig.json --as-set --csv nowhere/series.csv")
@@ -637,8 +626,6 @@ test "a series' CSV never replaces the rig file, and losing it outranks other tr
 
 const summary_start = "Summary\n  condition  stroke  air  resistance  L/min  mean drop  area cm2  "
   + "forward mL  closing mL  leakage mL  regurg %  result\n"
-
-const thousand_samples: (Str, Str) = (`"inlet"`, `"samples_per_beat": 1000, "inlet"`)
 
 test "--summary prints the table and nothing else" with scenarios {
   set_time_limit(120s)
@@ -658,7 +645,7 @@ test "--summary starts from --set, and shows each miss and warning" with scenari
     + `{"of": "diastolic_mmhg", "value": 100, "tolerance": 2},`
     + `{"of": "output_l_per_min", "value": 5, "tolerance": 0.1}]}`
   as_left = `{"name": "as-left", "beats_per_minute": 90, "targets": []}`
-  with_series([normal, high, as_left], [lock_air, thousand_samples], () => {
+  with_series([normal, high, as_left], [lock("air"), set_samples(1000)], () => {
     stdout = summary_start + """
         normal         82    7         5.2   4.99      14.89      1.74       77.45        3.91        2.32      8.05  met, time step warning
         high         85.5    7         6.6   5.10      16.37      1.74       79.50        3.78        2.81      8.29  1 of 3 MISSED, time step warning
@@ -674,7 +661,7 @@ test "--summary still names a condition that didn't settle" with scenarios {
   low = `{"name": "3.5L", "targets": [{"of": "systolic_mmhg", "value": 120, "tolerance": 2},`
     + `{"of": "diastolic_mmhg", "value": 80, "tolerance": 2},`
     + `{"of": "output_l_per_min", "value": 3.5, "tolerance": 0.1}]}`
-  with_series([normal, too_fast, low], [(`"inlet"`, `"max_beats": 40, "inlet"`)], () => {
+  with_series([normal, too_fast, low], [set_max_beats(40)], () => {
     stdout = summary_start + """
         normal         82    7         5.2   4.99      15.40      1.72       77.52        3.88        2.32      8.00  met
         too-fast        -    -           -      -          -         -           -           -           -         -  NOT SETTLED
@@ -707,7 +694,7 @@ test "--summary works with --as-set, and marks a leakage that wasn't measured" w
 
 test "--summary takes a series of one, and saves its samples" with scenarios {
   set_time_limit(120s)
-  with_series([`{"name": "only", "beats_per_minute": 90}`], [thousand_samples], () => {
+  with_series([`{"name": "only", "beats_per_minute": 90}`], [set_samples(1000)], () => {
     stdout = summary_start + """
         only           65  5.5         5.2   5.01      16.32      1.72       60.64        3.19        1.81      8.24  met, time step warning
 
@@ -723,7 +710,7 @@ test "--summary changes neither the table, the CSV nor the exit code" with scena
   set_time_limit(120s)
   all_series: List<List<Str>> = [[normal, fast], [fast, too_fast, normal], [too_fast]]
   flags = each("", "--set air=7", "--as-set")
-  with_series(all_series[each(0..all_series.size)], [quick], () => {
+  with_series(all_series[each(0..all_series.size)], short_runs, () => {
     full = run_command("rig.json {flags} --csv full.csv")
     short = run_command("rig.json {flags} --csv short.csv --summary")
     expect short.exit_code == full.exit_code and short.stderr == full.stderr
@@ -739,10 +726,10 @@ test "--summary doesn't hide that a miss passed settings over" with scenarios {
   loose = `{"name": "loose", "targets": [{"of": "systolic_mmhg", "value": 128, "tolerance": 2}]}`
   max_beats = each(15, 500)
   flag = each("", "--as-set")
-  limits = "\"samples_per_beat\": 500, \"max_beats\": {max_beats}, \"inlet\""
+  limits = [set_samples(500), set_max_beats(max_beats)]
   unreachable =
     `{"name": "20L", "targets": [{"of": "output_l_per_min", "value": 20, "tolerance": 1}]}`
-  with_series([loose, unreachable], [(`"inlet"`, limits), lock_stroke, lock_resistance], () => {
+  with_series([loose, unreachable], limits + [lock("stroke"), lock("resistance")], () => {
     command = "rig.json --set stroke=82 --set resistance=5.2 {flag}"
     is_passed_over = max_beats == 15 and flag == ""
     full = run_command(command)
@@ -758,7 +745,7 @@ test "--summary doesn't hide that a miss passed settings over" with scenarios {
 }
 
 test "with --summary, a lost table or CSV still exits with 4" with scenarios {
-  with_series([too_fast, normal], [quick], () => {
+  with_series([too_fast, normal], short_runs, () => {
     process = start_command("rig.json --summary --as-set --csv series.csv")
     process.close_output()
     expect process.wait_for_exit(10s) == 4 and read_file("series.csv") is none
@@ -791,16 +778,14 @@ test "the help lists --summary" with scenarios {
   })
 }
 
-const at_tuned_settings = "--as-set --set stroke=82 --set air=7 --set resistance=5.2"
-
 const still_changing = "the rig didn't settle: the beats were still changing after 500 of them; "
   + "raise max_beats or samples_per_beat"
 
-const vast_air_knob: (Str, Str) = ("[[1, 200], [15, 3000]]", "[[1, 1e18], [15, 2e18]]")
+const vast_air_knob: Change = ("[[1, 200], [15, 3000]]", "[[1, 1e18], [15, 2e18]]")
 
 test "a vast chamber that's still filling gives no numbers" with scenarios {
   set_time_limit(120s)
-  changes: List<(Str, Str)> = [
+  changes: List<Change> = [
     (`"air_ml": 100`, `"air_ml": 1e16`),
     (`"air_ml": 100`, `"air_ml": 1e17`),
     (`"wall_ml_per_mmhg": 0.05`, `"wall_ml_per_mmhg": 1e15`),
@@ -826,8 +811,6 @@ test "a series with a vast chamber that's still filling gives no numbers" with s
   })
 }
 
-const coarse_step: (Str, Str) = (`"inlet"`, `"samples_per_beat": 400, "inlet"`)
-
 const coarse_warning = """
   WARNING: the time step may be too long, so raise samples_per_beat
     With 200 samples per beat, the closing volume is 4.17 and not 4.01.
@@ -837,7 +820,7 @@ const coarse_warning = """
 
 test "a warning about other readings also names a target that's met only at this time step"
     with scenarios {
-  with_example([coarse_step, (`"value": 120,`, `"value": 118,`)], () => {
+  with_example([set_samples(400), (`"value": 120,`, `"value": 118,`)], () => {
     ran = run_command("rig.json {at_tuned_settings}")
     expect ran.exit_code == 0 and ran.stdout.contains("Targets: all met")
     expect section(ran.stdout, "WARNING")
@@ -848,8 +831,8 @@ test "a warning about other readings also names a target that's met only at this
 
 test "it names each target that's missed only at this time step, in the readings' order"
     with scenarios {
-  changes: List<(Str, Str)> = [
-    coarse_step,
+  changes: List<Change> = [
+    set_samples(400),
     (
       `"output_l_per_min", "value": 5, "tolerance": 0.1`,
       `"diastolic_mmhg", "value": 81.4, "tolerance": 2`,
@@ -871,8 +854,8 @@ test "it names each target that's missed only at this time step, in the readings
 
 test "a warning says if the verdicts couldn't be checked, unless there are none" with scenarios {
   set_time_limit(120s)
-  changes: List<(Str, Str)> = [
-    thousand_samples,
+  changes: List<Change> = [
+    set_samples(1000),
     (`minute": 70`, `minute": 40`),
     ("0.35", "0.5"),
     (`"leak_area_cm2": 0.01`, `"leak_area_cm2": 0`),
@@ -904,8 +887,8 @@ test "a second --condition or --csv is refused, and nothing is printed or saved"
     ("--csv", "a.csv", "a.csv"),
   )
   other = if option == "--csv" { "--as-set --as-set" } else { "--csv b.csv" }
-  with_series([normal, fast], [quick], () => {
-    write_file("plain.json", aortic_file([quick]))
+  with_series([normal, fast], short_runs, () => {
+    write_file("plain.json", aortic_file(short_runs))
     write_file("a.csv", "stale\n")
     file = each("rig.json", "plain.json")
     expect run_command("{option} {first} {file} {other} {option}{each(" ", "=")}{second}")
@@ -915,7 +898,7 @@ test "a second --condition or --csv is refused, and nothing is printed or saved"
 }
 
 test "the other options can be repeated, and a knob's last --set counts" with scenarios {
-  with_series([normal, fast], [quick], () => {
+  with_series([normal, fast], short_runs, () => {
     once = run_command("rig.json --as-set --summary --set air=7")
     expect once.exit_code == 1 and row(once.stdout, "normal")[1] == "7"
     expect run_command("rig.json --as-set --summary --set air=5 --as-set --summary --set air=7")
@@ -925,8 +908,8 @@ test "the other options can be repeated, and a knob's last --set counts" with sc
 
 test "a CSV that isn't saved because the report's reader left is never lost quietly"
     with scenarios {
-  with_series([normal, fast], [quick], () => {
-    write_file("plain.json", aortic_file([quick]))
+  with_series([normal, fast], short_runs, () => {
+    write_file("plain.json", aortic_file(short_runs))
     write_file("beat.csv", "stale\n")
     asked = each("plain.json", "rig.json --condition normal", "rig.json", "rig.json --summary")
     process = start_command("{asked} --as-set --csv beat.csv")
@@ -936,7 +919,7 @@ test "a CSV that isn't saved because the report's reader left is never lost quie
 }
 
 test "with no CSV to save, a single report whose reader left ends quietly" with scenarios {
-  with_example([quick], () => {
+  with_example(short_runs, () => {
     process = start_command("rig.json --as-set")
     process.close_output()
     expect process.wait_for_exit(10s) == 141

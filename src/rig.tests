@@ -1,4 +1,4 @@
-import ./benches { aortic_file, series_file }
+import ./benches { aortic_file, series_file, set_samples }
 
 fn refusal(from: Str, to: Str) -> Text {
   _ = parse(aortic_file([(from, to)])) catch e { return e.message }
@@ -134,7 +134,7 @@ test "a condition is the rig that has its fields written in place of the rig's o
     (`"shape": [[0, 0], [0.4, 1], [1, 0]]`, `{ "systole": 0.35 }`, "[[0, 0], [0.4, 1], [1, 0]]"),
     (`"samples_per_beat": 4000`, "777", "4000"),
   )
-  own_samples: (Str, Str) = (`"inlet"`, `"samples_per_beat": 777, "inlet"`)
+  own_samples = set_samples(777)
   whole = parse(series_file("\{\"name\": \"a\", {field}}, \{\"name\": \"b\"}", [own_samples]))
   [changed, same] = whole.conditions().map(one => whole.under(one)) else panic("there are two")
   expect changed.circuit() == parse(aortic_file([own_samples, (from, to)])).circuit()

@@ -1,11 +1,6 @@
-import ./benches { aortic_file }
+import ./benches { Change, aortic_file, set_max_beats, set_samples }
 
-// The example, with few samples to keep the tests quick.
-fn quick_file(changes: [(Str, Str)]) -> Text {
-  aortic_file(changes).replace(`"reservoir_mmhg"`, `"samples_per_beat": 300, "reservoir_mmhg"`)
-}
-
-fn quick_rig(changes: [(Str, Str)] = []) -> Rig { rig.parse(quick_file(changes)) }
+fn quick_rig(changes: [Change] = []) -> Rig { rig.parse(aortic_file(changes + [set_samples(300)])) }
 
 fn clicks(bench: Rig) -> List<Int> { bench.knobs.map(knob => knob.click) }
 
@@ -48,13 +43,13 @@ test "of two targets that contradict each other, one is met" {
 
 test "a start that doesn't settle isn't the end" {
   set_time_limit(120s)
-  start = quick_rig([(`"inlet"`, `"max_beats": 30, "inlet"`)]).with_clicks([100, 28, 100])
+  start = quick_rig([set_max_beats(30)]).with_clicks([100, 28, 100])
   expect start.settle() fails :still_changing(_)
   expect misses(tune(start).rig).is_empty()
 }
 
 test "a rig that settles nowhere is left as it is" {
-  start = quick_rig([(`"inlet"`, `"max_beats": 2, "inlet"`)])
+  start = quick_rig([set_max_beats(2)])
   expect clicks(tune(start).rig) == clicks(start)
 }
 
@@ -78,7 +73,8 @@ test "on a small panel, no setting is better than the one chosen" {
 test "before it gives up on a panel of 500 settings, it has tried each one" {
   set_time_limit(120s)
   start = rig.parse(aortic_file([
-    (`"inlet"`, `"samples_per_beat": 100, "max_beats": 2, "inlet"`),  // so that none settles
+    set_samples(100),
+    set_max_beats(2),  // so that none settles
     (`"at": 60, "step": 0.5`, `"at": 30, "step": 25`),
     (`"at": 3, "step": 0.5`, `"at": 1, "step": 1.5`),
     (`"at": 3, "step": 0.1`, `"at": 0, "step": 1.1`),
