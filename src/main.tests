@@ -29,6 +29,10 @@ fn refused(exit_code: u8, message: Str) -> CommandResult {
   CommandResult { exit_code, stderr: "valvebench: {message}\n" }
 }
 
+fn still_changing(beats: Int) -> Text {
+  "the beats were still changing after {beats} of them; raise max_beats or samples_per_beat"
+}
+
 test "the printed phases add up to the whole beat and the net volume" with scenarios {
   with_example([set_samples(1000)], () => {
     output = run_command("rig.json --as-set --set stroke=70").stdout
@@ -42,11 +46,8 @@ test "the printed phases add up to the whole beat and the net volume" with scena
 
 test "a rig that hasn't settled gives no numbers" with scenarios {
   with_example([set_samples(1000), set_max_beats(3)], () => {
-    expect run_command("rig.json --as-set --csv beat.csv") == refused(
-      3,
-      "the rig didn't settle: the beats were still changing after 3 of them; "
-        + "raise max_beats or samples_per_beat",
-    )
+    expect run_command("rig.json --as-set --csv beat.csv")
+      == refused(3, "the rig didn't settle: {still_changing(3)}")
     expect read_file("beat.csv") is none
   })
 }
@@ -368,7 +369,7 @@ test "a rig whose steps take many rounds to solve is measured" with scenarios {
 }
 
 // Puts the example in rig.json with these conditions and changes.
-fn with_series(conditions: [Str], changes: [Change], scene: fn()) {
+fn with_series(conditions: [Text], changes: [Change], scene: fn()) {
   file = series_file(conditions.join(", "), changes)
   scenarios.run(main, autostart: false, files: [("rig.json", file)], scene)
 }
@@ -381,11 +382,29 @@ const too_fast = `{"name": "too-fast", "beats_per_minute": 10000, "samples_per_b
 const short_runs: List<Change> = [set_samples(200), set_max_beats(40)]
 
 // Each of those conditions, with the changes that make a plain rig file of it.
-const plain_forms: List<(Str, List<Change>)> = [
+const plain_forms: List<(Text, List<Change>)> = [
   (normal, short_runs),
   (fast, short_runs + [(`minute": 70`, `minute": 120`), ("0.35", "0.5")]),
   (too_fast, [set_samples(500), set_max_beats(40), (`minute": 70`, `minute": 10000`)]),
 ]
+
+// A condition with the example's three targets and tolerances, and other values.
+fn aiming_at(name: Str, systolic: F64, diastolic: F64, output: F64) -> Text {
+  """
+    \{"name": "{name}", "targets": [
+      \{"of": "systolic_mmhg", "value": {systolic}, "tolerance": 2},
+      \{"of": "diastolic_mmhg", "value": {diastolic}, "tolerance": 2},
+      \{"of": "output_l_per_min", "value": {output}, "tolerance": 0.1}
+    ]}
+    """
+}
+
+const summary_start = "Summary\n  condition  stroke  air  resistance  L/min  mean drop  area cm2  "
+  + "forward mL  closing mL  leakage mL  regurg %  result\n"
+
+fn unsettled_warning(condition: Str, beats: Int) -> Text {
+  "valvebench: condition {condition}: the rig didn't settle: {still_changing(beats)}\n"
+}
 
 fn name_of(condition: Str) -> Str { condition.split('"').get(3) else panic("its name is first") }
 
@@ -411,7 +430,7 @@ test "--condition needs a name that the file has" with scenarios {
 }
 
 test "a mistake in any condition is refused before a report is printed" with scenarios {
-  conditions = [
+  conditions: List<Text> = [
     normal,
     `{"name": "exercise", "beats_per_minute": 120}`,
     `{"name": "exercise", "beats_per_minute": 150}`,
@@ -489,7 +508,7 @@ test "a series gives what running each condition by hand does" with scenarios {
 
 test "a series exits with its worst condition's code, wherever that comes" with scenarios {
   free = `{"name": "free", "targets": []}`
-  cases: List<(List<Str>, Int)> = [
+  cases: List<(List<Text>, Int)> = [
     ([free], 0),
     ([free, normal], 1),
     ([normal, free], 1),
@@ -505,31 +524,29 @@ test "a series exits with its worst condition's code, wherever that comes" with 
 test "a series whose output is lost exits with 4, even if a condition doesn't settle"
     with scenarios {
   with_series([too_fast, normal], short_runs, () => {
-    process = start_command("rig.json --as-set --csv series.csv")
+    process = start_command("rig.json --as-set --csv series.csv {each("", "--summary")}")
     process.close_output()
     expect process.wait_for_exit(10s) == 4 and read_file("series.csv") is none
   })
 }
 
+const locked_air: List<Change> = [lock("air"), set_samples(1000)]
+
 test "a series goes on from settings that missed, and its summary has each miss and warning"
     with scenarios {
   set_time_limit(120s)
   conditions: List<Text> = [
-    `{"name": "low-60.40", "targets": [{"of": "systolic_mmhg", "value": 60, "tolerance": 2},`
-      + `{"of": "diastolic_mmhg", "value": 40, "tolerance": 2},`
-      + `{"of": "output_l_per_min", "value": 5, "tolerance": 0.1}]}`,
+    aiming_at("low-60.40", 60.0, 40.0, 5.0),
     `{"name": "mean", "shape": [[0, 0], [0.35, 1], [0.7, 0.3], [1, 0]], "samples_per_beat": 4000,`
       + `"targets": [{"of": "mean_mmhg", "value": 100, "tolerance": 2},`
       + `{"of": "output_l_per_min", "value": 5, "tolerance": 0.1}]}`,
     `{"name": "Mean", "targets": []}`,
   ]
-  with_series([conditions.join(",")], [lock("air"), set_samples(1000)], () => {
+  with_series(conditions, locked_air, () => {
     ran = run_command("rig.json --set air=7")
     expect ran.exit_code == 1
     expect ran.stdout.contains("  stroke            81  81 mL stroke     turn from 78\n")
-    expect section(ran.stdout, "Summary") == """
-      Summary
-        condition  stroke  air  resistance  L/min  mean drop  area cm2  forward mL  closing mL  leakage mL  regurg %  result
+    expect section(ran.stdout, "Summary") == summary_start + """
         low-60.40      78    7         1.2   4.93      13.19      1.72       75.78        4.10        1.24      7.04  1 of 3 MISSED, time step warning
         mean           81    7         5.3   4.99      14.37      1.71       76.42        2.62        2.53      6.75  met
         Mean           81    7         5.3   4.91      14.68      1.73       76.43        3.95        2.32      8.21  no targets, time step warning
@@ -538,45 +555,80 @@ test "a series goes on from settings that missed, and its summary has each miss 
   })
 }
 
-test "a condition that doesn't settle turns no knob, and the series goes on" with scenarios {
+test "--summary starts from --set, and shows each miss and warning" with scenarios {
   set_time_limit(120s)
-  too_much = `{"name": "20L", "samples_per_beat": 500,`
-    + `"targets": [{"of": "output_l_per_min", "value": 20, "tolerance": 0.1}]}`
-  with_series([normal, too_fast, too_much], [set_max_beats(40)], () => {
-    ran = run_command("rig.json")
-    reason = "the beats were still changing after 40 of them; raise max_beats or samples_per_beat"
-    expect ran.exit_code == 3
-    expect ran.stderr == "valvebench: condition too-fast: the rig didn't settle: {reason}\n"
-    expect ran.stdout.contains(
-      "\n\nCondition 2 of 3: too-fast\n\nNOT SETTLED: {reason}\n\nCondition 3 of 3: 20L\n\n"
-    )
-    expect ran.stdout.contains("  stroke           130  130 mL stroke  turn from 82\n")
-    expect section(ran.stdout, "Summary") == """
-      Summary
-        condition  stroke  air  resistance  L/min  mean drop  area cm2  forward mL  closing mL  leakage mL  regurg %  result
-        normal         82    7         5.2   4.99      15.40      1.72       77.52        3.88        2.32      8.00  met
-        too-fast        -    -           -      -          -         -           -           -           -         -  NOT SETTLED
-        20L           130    1           0   8.89      17.73      1.76      131.03        4.01        0.06      3.11  1 of 1 MISSED, time step warning
+  as_left = `{"name": "as-left", "beats_per_minute": 90, "targets": []}`
+  with_series([normal, aiming_at("high", 160.0, 100.0, 5.0), as_left], locked_air, () => {
+    stdout = summary_start + """
+        normal         82    7         5.2   4.99      14.89      1.74       77.45        3.91        2.32      8.05  met, time step warning
+        high         85.5    7         6.6   5.10      16.37      1.74       79.50        3.78        2.81      8.29  1 of 3 MISSED, time step warning
+        as-left      85.5    7         6.6   6.61      27.39      1.74       78.48        2.45        2.57      6.40  no targets, time step warning
 
       """
+    expect run_command("rig.json --summary --set air=7") == CommandResult { exit_code: 1, stdout }
   })
 }
 
+// Runs a series whose second condition doesn't settle, checks the exit code, the warning and the
+// summary, and returns all that was printed.
+fn run_past_unsettled(flags: Str, last: Str, last_row: Str) -> Text {
+  first_rows = """
+      normal         82    7         5.2   4.99      15.40      1.72       77.52        3.88        2.32      8.00  met
+      too-fast        -    -           -      -          -         -           -           -           -         -  NOT SETTLED
+    """
+  var printed = ""
+  with_series([normal, too_fast, last], [set_max_beats(40)], () => {
+    ran = run_command("rig.json {flags}")
+    expect ran.exit_code == 3 and ran.stderr == unsettled_warning("too-fast", 40)
+    expect section(ran.stdout, "Summary") == "{summary_start}{first_rows}\n  {last_row}\n"
+    printed = ran.stdout
+  })
+
+  printed
+}
+
+test "a condition that doesn't settle turns no knob, and the series goes on" with scenarios {
+  set_time_limit(120s)
+  printed = run_past_unsettled(
+    "",
+    `{"name": "20L", "samples_per_beat": 500,`
+      + `"targets": [{"of": "output_l_per_min", "value": 20, "tolerance": 0.1}]}`,
+    "20L           130    1           0   8.89      17.73      1.76      131.03        4.01        0.06      3.11  1 of 1 MISSED, time step warning",
+  )
+  expect printed.contains(
+    "\n\nCondition 2 of 3: too-fast\n\nNOT SETTLED: {still_changing(40)}\n\n"
+      + "Condition 3 of 3: 20L\n\n"
+  )
+  expect printed.contains("  stroke           130  130 mL stroke  turn from 82\n")
+}
+
+test "--summary still names a condition that didn't settle" with scenarios {
+  set_time_limit(120s)
+  printed = run_past_unsettled(
+    "--summary",
+    aiming_at("3.5L", 120.0, 80.0, 3.5),
+    "3.5L           62    5         6.7   3.51       9.89      1.66       57.24        4.82        2.24     12.32  met",
+  )
+  expect section(printed, "Summary") == printed
+}
+
 test "the summary gives no number for a leakage that wasn't measured" with scenarios {
-  conditions = [
+  conditions: List<Text> = [
     `{"name": "45", "beats_per_minute": 45, "targets": []}`,
     `{"name": "200", "beats_per_minute": 200, "shape": {"systole": 0.6}}`,
   ]
   with_series(conditions, [(`"closing_ms": 50`, `"closing_ms": 150`)], () => {
-    ran = run_command("rig.json --as-set --set stroke=40")
-    expect ran.exit_code == 1
-    expect section(ran.stdout, "Summary") == """
+    stdout = """
       Summary
         condition  stroke  air  resistance  L/min  mean drop  area cm2  forward mL  closing mL    leakage mL  regurg %  result
         45             40    3           3   0.99       1.08      1.63       38.33       16.38  NOT MEASURED     42.74  no targets, time step warning
         200            40    3           3   6.16      12.49      1.60       37.64        6.45          0.37     18.12  3 of 3 MISSED
 
       """
+    full = run_command("rig.json --as-set --set stroke=40")
+    expect full.exit_code == 1 and section(full.stdout, "Summary") == stdout
+    expect run_command("rig.json --summary --set stroke=40 --as-set")
+      == CommandResult { exit_code: 1, stdout }
   })
 }
 
@@ -619,13 +671,13 @@ test "a series' CSV never replaces the rig file, and losing it outranks other tr
   with_series([too_fast, normal], short_runs, () => {
     expect run_command("rig.json --csv ./rig.json")
       == refused(2, "--csv would overwrite the rig file")
-    ran = run_command("rig.json --as-set --csv nowhere/series.csv")
-    expect ran.exit_code == 4 and section(ran.stdout, "Summary") is not none
+    command = "rig.json --as-set --csv nowhere/series.csv"
+    full = run_command(command)
+    expect full.exit_code == 4 and section(full.stdout, "Summary") is not none
+    short = run_command("{command} --summary")
+    expect short.exit_code == 4 and short.stdout.starts_with(summary_start)
   })
 }
-
-const summary_start = "Summary\n  condition  stroke  air  resistance  L/min  mean drop  area cm2  "
-  + "forward mL  closing mL  leakage mL  regurg %  result\n"
 
 test "--summary prints the table and nothing else" with scenarios {
   set_time_limit(120s)
@@ -636,59 +688,6 @@ test "--summary prints the table and nothing else" with scenarios {
 
       """
     expect run_command("rig.json --summary") == CommandResult { exit_code: 0, stdout }
-  })
-}
-
-test "--summary starts from --set, and shows each miss and warning" with scenarios {
-  set_time_limit(120s)
-  high = `{"name": "high", "targets": [{"of": "systolic_mmhg", "value": 160, "tolerance": 2},`
-    + `{"of": "diastolic_mmhg", "value": 100, "tolerance": 2},`
-    + `{"of": "output_l_per_min", "value": 5, "tolerance": 0.1}]}`
-  as_left = `{"name": "as-left", "beats_per_minute": 90, "targets": []}`
-  with_series([normal, high, as_left], [lock("air"), set_samples(1000)], () => {
-    stdout = summary_start + """
-        normal         82    7         5.2   4.99      14.89      1.74       77.45        3.91        2.32      8.05  met, time step warning
-        high         85.5    7         6.6   5.10      16.37      1.74       79.50        3.78        2.81      8.29  1 of 3 MISSED, time step warning
-        as-left      85.5    7         6.6   6.61      27.39      1.74       78.48        2.45        2.57      6.40  no targets, time step warning
-
-      """
-    expect run_command("rig.json --summary --set air=7") == CommandResult { exit_code: 1, stdout }
-  })
-}
-
-test "--summary still names a condition that didn't settle" with scenarios {
-  set_time_limit(120s)
-  low = `{"name": "3.5L", "targets": [{"of": "systolic_mmhg", "value": 120, "tolerance": 2},`
-    + `{"of": "diastolic_mmhg", "value": 80, "tolerance": 2},`
-    + `{"of": "output_l_per_min", "value": 3.5, "tolerance": 0.1}]}`
-  with_series([normal, too_fast, low], [set_max_beats(40)], () => {
-    stdout = summary_start + """
-        normal         82    7         5.2   4.99      15.40      1.72       77.52        3.88        2.32      8.00  met
-        too-fast        -    -           -      -          -         -           -           -           -         -  NOT SETTLED
-        3.5L           62    5         6.7   3.51       9.89      1.66       57.24        4.82        2.24     12.32  met
-
-      """
-    stderr = "valvebench: condition too-fast: the rig didn't settle: the beats were still changing "
-      + "after 40 of them; raise max_beats or samples_per_beat\n"
-    expect run_command("rig.json --summary") == CommandResult { exit_code: 3, stdout, stderr }
-  })
-}
-
-test "--summary works with --as-set, and marks a leakage that wasn't measured" with scenarios {
-  conditions = [
-    `{"name": "45", "beats_per_minute": 45, "targets": []}`,
-    `{"name": "200", "beats_per_minute": 200, "shape": {"systole": 0.6}}`,
-  ]
-  with_series(conditions, [(`"closing_ms": 50`, `"closing_ms": 150`)], () => {
-    stdout = """
-      Summary
-        condition  stroke  air  resistance  L/min  mean drop  area cm2  forward mL  closing mL    leakage mL  regurg %  result
-        45             40    3           3   0.99       1.08      1.63       38.33       16.38  NOT MEASURED     42.74  no targets, time step warning
-        200            40    3           3   6.16      12.49      1.60       37.64        6.45          0.37     18.12  3 of 3 MISSED
-
-      """
-    expect run_command("rig.json --summary --set stroke=40 --as-set")
-      == CommandResult { exit_code: 1, stdout }
   })
 }
 
@@ -708,7 +707,7 @@ test "--summary takes a series of one, and saves its samples" with scenarios {
 
 test "--summary changes neither the table, the CSV nor the exit code" with scenarios {
   set_time_limit(120s)
-  all_series: List<List<Str>> = [[normal, fast], [fast, too_fast, normal], [too_fast]]
+  all_series: List<List<Text>> = [[normal, fast], [fast, too_fast, normal], [too_fast]]
   flags = each("", "--set air=7", "--as-set")
   with_series(all_series[each(0..all_series.size)], short_runs, () => {
     full = run_command("rig.json {flags} --csv full.csv")
@@ -744,16 +743,6 @@ test "--summary doesn't hide that a miss passed settings over" with scenarios {
   })
 }
 
-test "with --summary, a lost table or CSV still exits with 4" with scenarios {
-  with_series([too_fast, normal], short_runs, () => {
-    process = start_command("rig.json --summary --as-set --csv series.csv")
-    process.close_output()
-    expect process.wait_for_exit(10s) == 4 and read_file("series.csv") is none
-    ran = run_command("rig.json --summary --as-set --csv nowhere/series.csv")
-    expect ran.exit_code == 4 and ran.stdout.starts_with(summary_start)
-  })
-}
-
 test "--summary needs a whole series" with scenarios {
   with_series([normal, fast], [], () => {
     write_file("plain.json", aortic_file())
@@ -778,9 +767,6 @@ test "the help lists --summary" with scenarios {
   })
 }
 
-const still_changing = "the rig didn't settle: the beats were still changing after 500 of them; "
-  + "raise max_beats or samples_per_beat"
-
 const vast_air_knob: Change = ("[[1, 200], [15, 3000]]", "[[1, 1e18], [15, 2e18]]")
 
 test "a vast chamber that's still filling gives no numbers" with scenarios {
@@ -792,7 +778,8 @@ test "a vast chamber that's still filling gives no numbers" with scenarios {
     vast_air_knob,
   ]
   with_example([changes[each(0..changes.size)]], () => {
-    expect run_command("rig.json {at_tuned_settings}") == refused(3, still_changing)
+    expect run_command("rig.json {at_tuned_settings}")
+      == refused(3, "the rig didn't settle: {still_changing(500)}")
   })
 }
 
@@ -804,8 +791,7 @@ test "a series with a vast chamber that's still filling gives no numbers" with s
         fast            -    -           -      -          -         -           -           -           -         -  NOT SETTLED
 
       """
-    stderr = "valvebench: condition normal: {still_changing}\n"
-      + "valvebench: condition fast: {still_changing}\n"
+    stderr = unsettled_warning("normal", 500) + unsettled_warning("fast", 500)
     expect run_command("rig.json --summary {at_tuned_settings}")
       == CommandResult { exit_code: 3, stdout, stderr }
   })
