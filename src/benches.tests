@@ -60,6 +60,15 @@ pub fn lock(knob: Str) -> Change {
   ("\"name\": \"{knob}\",", "\"name\": \"{knob}\", \"locked\": true,")
 }
 
+// A fourth knob, which has no step, in place of the first section's fixed resistance.
+pub const plug_knob: List<Change> = [
+  (`"resistance_mmhg_s_per_ml": 0.04`, `"resistance_mmhg_s_per_ml": "plug"`),
+  (
+    "[10, 3.5]]\n    }",
+    `[10, 3.5]]}, {"name": "plug", "at": 1, "calibration": [[1, 0.2], [2, 0.08], [3, 0.03], [7, 0.01]]}`,
+  ),
+]
+
 // These options, and `tuned_rig`, put the knobs where the search does for the example.
 pub const at_tuned_settings = "--as-set --set stroke=82 --set air=7 --set resistance=5.2"
 

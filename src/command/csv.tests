@@ -1,6 +1,6 @@
 // The samples that --csv saves.
 import server/scenarios { CommandResult, read_file, run_command, write_file }
-import ../benches { set_samples }
+import ../benches { aortic_file, set_samples }
 import ../main {
   normal, number, refused, section, short_runs, summary_start, too_fast, with_example, with_series,
 }
@@ -28,11 +28,23 @@ test "the CSV replaces an older one" with scenarios {
   })
 }
 
-test "the CSV never replaces the rig file, and a failure to save it is reported" with scenarios {
-  with_example([set_samples(1000)], () => {
+test "a rig file that's named as the CSV is left as it was" with scenarios {
+  with_example([], () => {
     expect run_command("rig.json --csv ./rig.json")
       == refused(2, "--csv would overwrite the rig file")
-    expect run_command("rig.json --as-set --csv nowhere/beat.csv").exit_code == 4
+    expect read_file("rig.json") == aortic_file()
+  })
+}
+
+const two_missed_report: [u8] = embed "reports/two_missed.txt"
+
+test "a CSV that can't be saved is named after the whole report, and outranks a miss"
+    with scenarios {
+  with_example([], () => {
+    moves = "--set stroke=82 --set air=12 --set resistance=5.2"
+    ran = run_command("rig.json --as-set {moves} --csv nowhere/beat.csv")
+    expect ran.exit_code == 4 and ran.stdout == two_missed_report.utf8_lossy()
+    expect ran.stderr.contains("nowhere") and read_file("nowhere/beat.csv") is none
   })
 }
 

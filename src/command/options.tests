@@ -1,6 +1,6 @@
 // The command line, and what's refused before anything is run.
 import server/scenarios { read_file, run_command, write_file }
-import ../benches { aortic_file, set_samples }
+import ../benches { aortic_file, plug_knob, set_samples }
 import ../main { fast, normal, refused, row, short_runs, with_example, with_series }
 
 test "bad input is refused" with scenarios {
@@ -9,6 +9,13 @@ test "bad input is refused" with scenarios {
     expect run_command("rig.json --set air") == refused(2, "--set air: expected KNOB=POSITION")
     expect run_command("rig.json --set air=99")
       == refused(2, "the knob air has no position 99; it has 1 to 15 in steps of 0.5")
+  })
+}
+
+test "a position that a knob with no step lacks is refused with the ones it has" with scenarios {
+  with_example(plug_knob, () => {
+    expect run_command("rig.json --set plug=4")
+      == refused(2, "the knob plug has no position 4; it has 1, 2, 3, 7")
   })
 }
 

@@ -1,5 +1,5 @@
 // What a single report says.
-import server/scenarios { read_file, run_command }
+import server/scenarios { CommandResult, read_file, run_command }
 import ../benches { aortic_file, at_tuned_settings, set_samples }
 import ../main { number, row, section, with_example, with_file }
 
@@ -43,6 +43,11 @@ test "the printed phases add up to the whole beat and the net volume" with scena
   })
 }
 
+// Those are the example's last two fields.
+fn without_knobs_or_targets(file: Str) -> Text {
+  file.cut_text(`"knobs"`).0.trim_end().trim_suffix(",") + "}"
+}
+
 test "a rig with no knobs or targets is just measured" with scenarios {
   example = aortic_file([
     (`"stroke_ml": "stroke"`, `"stroke_ml": 70`),
@@ -50,13 +55,28 @@ test "a rig with no knobs or targets is just measured" with scenarios {
     (`: "resistance"`, ": 1"),
     set_samples(1000),
   ])
-  file = example.cut_text(`"knobs"`).0.trim_end().trim_suffix(",") + "}"
-  with_file(file, () => {
+  with_file(without_knobs_or_targets(example), () => {
     ran = run_command("rig.json")
     expect ran.exit_code == 0
     expect ran.stdout.contains(
       "Settings\n  The rig has no knobs.\n\nTargets\n  The rig has no targets.\n"
     )
+  })
+}
+
+const steady_push_report: [u8] = embed "reports/steady_push.txt"
+
+test "the steady push that README.md draws is measured" with scenarios {
+  points = "[[0, 0], [0.007, 0.02], [0.343, 0.98], [0.35, 1], [0.363, 0.98], [0.987, 0.02], [1, 0]]"
+  example = aortic_file([
+    (`{ "systole": 0.35 }`, points),
+    (`"stroke_ml": "stroke"`, `"stroke_ml": 82`),
+    (`"air_ml": "air"`, `"air_ml": 1400`),
+    (`: "resistance"`, ": 1.027"),
+  ])
+  with_file(without_knobs_or_targets(example), () => {
+    expect run_command("rig.json")
+      == CommandResult { exit_code: 0, stdout: steady_push_report.utf8_lossy() }
   })
 }
 

@@ -1,6 +1,6 @@
 // The settings that a search suggests, and what it says after a miss.
-import server/scenarios { run_command }
-import ../benches { Change, lock, set_max_beats, set_samples }
+import server/scenarios { CommandResult, run_command }
+import ../benches { Change, add_field, lock, plug_knob, set_max_beats, set_samples }
 import ../main { passed_over, row, section, with_example }
 
 test "dialing in the suggested settings gives the very same report" with scenarios {
@@ -21,6 +21,41 @@ test "a locked knob is moved by --set, and then the search leaves it there" with
     tuned = run_command("rig.json --set air=7 --set stroke=80 --set resistance=5")
     expect tuned.exit_code == 0 and row(tuned.stdout, "air") == ["7", "1400", "mL", "air", "locked"]
     expect row(tuned.stdout, "stroke").join(" ").ends_with("turn from 80")
+  })
+}
+
+const already_met_report: [u8] = embed "reports/already_met.txt"
+
+test "no knob is turned if the targets are already met" with scenarios {
+  with_example([], () => {
+    expect run_command("rig.json --set stroke=82.5 --set air=7.5 --set resistance=5.2")
+      == CommandResult { exit_code: 0, stdout: already_met_report.utf8_lossy() }
+  })
+}
+
+const four_knobs_report: [u8] = embed "reports/four_knobs.txt"
+
+test "a rig with a thick fluid, linked chambers and a knob with no step is tuned" with scenarios {
+  set_time_limit(120s)
+  second_air_chamber = `{"air_ml": "air", "wall_ml_per_mmhg": 0.02}, `
+    + `"tube": {"length_mm": 200, "bore_mm": 25}}, {"chamber": { "air_ml": "air"`
+  changes: List<Change> = [
+    add_field("fluid", `{"density_g_per_ml": 1.1, "viscosity_mpa_s": 3.5}`),
+    (`{ "air_ml": "air"`, second_air_chamber),
+    lock("air"),
+    (
+      `"systolic_mmhg", "value": 120, "tolerance": 2`,
+      `"forward_ml", "value": 70, "tolerance": 0.5`,
+    ),
+    (`"diastolic_mmhg", "value": 80, "tolerance": 2`, `"mean_mmhg", "value": 100, "tolerance": 1`),
+    (
+      `"output_l_per_min", "value": 5, "tolerance": 0.1`,
+      `"diastolic_mmhg", "value": 80, "tolerance": 2`,
+    ),
+  ]
+  with_example(changes + plug_knob, () => {
+    expect run_command("rig.json")
+      == CommandResult { exit_code: 0, stdout: four_knobs_report.utf8_lossy() }
   })
 }
 

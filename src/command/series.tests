@@ -266,11 +266,18 @@ test "--summary changes neither the table, the CSV nor the exit code" with scena
   })
 }
 
+const loose =
+  `{"name": "loose", "targets": [{"of": "systolic_mmhg", "value": 128, "tolerance": 2}]}`
+
+fn passed_over_warning(condition: Str) -> Text {
+  "valvebench: condition {condition}: a target was missed, and some settings were passed over, "
+    + "because the rig didn't settle there\n"
+}
+
 test "--summary doesn't hide that a miss passed settings over" with scenarios {
   set_time_limit(120s)
 
   // At this stroke and resistance, the rig needs over 15 beats to settle if it has much air.
-  loose = `{"name": "loose", "targets": [{"of": "systolic_mmhg", "value": 128, "tolerance": 2}]}`
   max_beats = each(15, 500)
   flag = each("", "--as-set")
   limits = [set_samples(500), set_max_beats(max_beats)]
@@ -283,10 +290,30 @@ test "--summary doesn't hide that a miss passed settings over" with scenarios {
     expect full.exit_code == 1 and full.stderr == ""
     expect full.stdout.count(passed_over) == if is_passed_over { 1 } else { 0 }
 
-    warning = "valvebench: condition 20L: a target was missed, and some settings were passed over, "
-      + "because the rig didn't settle there\n"
+    warning = passed_over_warning("20L")
     stdout = section(full.stdout, "Summary") else panic("there's a summary")
     expect run_command("{command} --summary")
       == CommandResult { exit_code: 1, stdout, stderr: if is_passed_over { warning } else { "" } }
+  })
+}
+
+test "--summary names only the condition that missed after settings were passed over"
+    with scenarios {
+  set_time_limit(120s)
+  changes: List<Change> = [
+    set_max_beats(15),
+    (`"at": 60`, `"at": 82`),
+    (`"at": 3, "step": 0.1`, `"at": 5.2, "step": 0.1`),
+    lock("stroke"),
+    lock("resistance"),
+  ]
+  with_series([loose, normal], changes, () => {
+    stdout = summary_start + """
+        loose          82  4.5         5.2   4.97      15.11      1.72       77.16        3.90        2.27      8.00  met
+        normal         82  4.5         5.2   4.97      15.11      1.72       77.16        3.90        2.27      8.00  2 of 3 MISSED
+
+      """
+    expect run_command("rig.json --summary")
+      == CommandResult { exit_code: 1, stdout, stderr: passed_over_warning("normal") }
   })
 }

@@ -15,20 +15,19 @@ test "a rig that hasn't settled gives no numbers" with scenarios {
 }
 
 test "a rig that boils its water at every setting gives no numbers" with scenarios {
-  with_example(
-    [
-      set_samples(1000),
-      (`"open_area_cm2": 5`, `"open_area_cm2": 0.001`),
-      (`"air_ml": 20`, `"air_ml": 0`),
-    ],
-    () => {
-      expect run_command("rig.json") == refused(
-        3,
-        "the rig didn't settle: in beat 1 the pressure fell so low that the water would boil; check "
-          + "the valves and tubing, or raise samples_per_beat if the leaflets are very quick",
-      )
-    },
-  )
+  (flags, samples) = each(("", 1000), ("--as-set", 4000))
+  changes: List<Change> = [
+    set_samples(samples),
+    (`"open_area_cm2": 5`, `"open_area_cm2": 0.001`),
+    (`"air_ml": 20`, `"air_ml": 0`),
+  ]
+  with_example(changes, () => {
+    expect run_command("rig.json {flags}") == refused(
+      3,
+      "the rig didn't settle: in beat 1 the pressure fell so low that the water would boil; check "
+        + "the valves and tubing, or raise samples_per_beat if the leaflets are very quick",
+    )
+  })
 }
 
 test "a rig whose steps take many rounds to solve is measured" with scenarios {
