@@ -9,7 +9,7 @@ import cli
 import io
 import random { Rng }
 import /src/readings
-import /src/rig { Rig }
+import /src/rigs { Rig }
 import /src/targets { Quantity }
 import /src/tuning
 
@@ -84,7 +84,7 @@ table tolerance(quantity: Quantity) -> Str {
 }
 
 fn parse(file: Str) -> Rig {
-  rig.parse(file) catch _ { panic("each random rig is valid") }
+  rigs.parse(file) catch _ { panic("each random rig is valid") }
 }
 
 // It has from two to five targets. A rig that doesn't settle at its random setting is drawn again.
@@ -92,9 +92,9 @@ fn rig_file(number: Int) -> Text {
   var rng = random.stream(seed, number)
   loop {
     fields = random_bench(edit rng)
-    bench = parse("\{{fields}}")
-    clicks = bench.knobs.map(knob => rng.between(0, knob.reach().1))
-    settled = bench.with_clicks(clicks).settle() catch _ { continue }
+    rig = parse("\{{fields}}")
+    clicks = rig.knobs.map(knob => rng.between(0, knob.reach().1))
+    settled = rig.with_clicks(clicks).settle() catch _ { continue }
     found = readings.measure(settled)
     count = Size(rng.between(2, 5))
     wanted = rng.sample(Quantity.all, count).map(quantity => {
@@ -106,9 +106,9 @@ fn rig_file(number: Int) -> Text {
   }
 }
 
-fn meets_targets(bench: Rig) -> Bool {
-  settled = bench.settle() catch _ { return false }
-  targets.count_missed(targets.judge(bench.targets(), readings.measure(settled))) == 0
+fn meets_targets(rig: Rig) -> Bool {
+  settled = rig.settle() catch _ { return false }
+  targets.count_missed(targets.judge(rig.targets(), readings.measure(settled))) == 0
 }
 
 fn main() -> u8 {

@@ -1,5 +1,5 @@
 // Checks that the time step was short enough, by running the rig again with different ones.
-import ./circuit { Circuit, SamplesPerBeat, max_samples_per_beat }
+import ./circuits { Circuit, SamplesPerBeat, max_samples_per_beat }
 import ./readings { Readings, ml }
 import ./report { fixed }
 import ./settling { BeatCount, SettledBeat }

@@ -1,12 +1,12 @@
-import ./benches { aortic_file, plain_circuit, tuned_rig }
+import ./fixtures { aortic_file, plain_circuit, tuned_rig }
 import ./phases { Tallies, Tally }
-import ./rig
+import ./rigs
 
 test "the example's time step is short enough once it's tuned, and only just too long before" {
-  bench = rig.parse(aortic_file())
-  expect doubts(bench.settle(), 500, bench.targets())
+  rig = rigs.parse(aortic_file())
+  expect doubts(rig.settle(), 500, rig.targets())
     == ["With 32000 samples per beat, the peak pressure drop is 25.72 and not 25.15."]
-  expect doubts(tuned_rig().settle(), 500, bench.targets()).is_empty()
+  expect doubts(tuned_rig().settle(), 500, rig.targets()).is_empty()
 }
 
 test "a step that's as long as the leaflets' travel is doubted" {
@@ -76,15 +76,15 @@ test "each reading is checked under its own name" {
 }
 
 test "an orifice area that moves with the time step is doubted" {
-  var bench = rig.parse(aortic_file([
+  var rig = rigs.parse(aortic_file([
     (`"beats_per_minute": 70`, `"beats_per_minute": 120`),
     (`"open_area_cm2": 1.8`, `"open_area_cm2": 4`),
     (`"opening_ms": 20`, `"opening_ms": 40`),
   ]))
-  bench.set("stroke", 30)
-  bench.set("air", 12)
-  bench.set("resistance", 9)
-  expect doubts(bench.settle(), 500, bench.targets()) == [
+  rig.set("stroke", 30)
+  rig.set("air", 12)
+  rig.set("resistance", 9)
+  expect doubts(rig.settle(), 500, rig.targets()) == [
     "With 2000 samples per beat, the RMS forward flow is 239.80 and not 231.05.",
     "With 2000 samples per beat, the effective orifice area is 1.51 and not 1.45.",
   ]
@@ -115,14 +115,14 @@ test "every measurement and volume that the report prints is checked" {
 }
 
 test "ringing that both this step and a longer one damp out is doubted" {
-  var bench = rig.parse(aortic_file([
+  var rig = rigs.parse(aortic_file([
     (`"air_ml": 100, "wall_ml_per_mmhg": 0.05`, `"air_ml": 20, "wall_ml_per_mmhg": 0.005`),
     (`"resistance_mmhg_s_per_ml": 0.04`, `"resistance_mmhg_s_per_ml": 0`),
   ]))
-  bench.set("stroke", 82)
-  bench.set("air", 7.5)
-  bench.set("resistance", 5.6)
-  expect doubts(bench.settle(), 500, bench.targets()).any(line => {
+  rig.set("stroke", 82)
+  rig.set("air", 7.5)
+  rig.set("resistance", 5.6)
+  expect doubts(rig.settle(), 500, rig.targets()).any(line => {
     line.contains("the diastolic pressure is") and line.ends_with("and not 80.26.")
   })
 }
@@ -130,15 +130,15 @@ test "ringing that both this step and a longer one damp out is doubted" {
 // This doesn't depend on how the check is made. The rigs run from well damped to ringing.
 test "readings that aren't doubted are near those from a far shorter step" {
   set_time_limit(120s)
-  var built = tuned_rig().circuit()
-  built.beats_per_minute = each(70.0, 120.0)
-  built.pump.air_ml = each(20.0, 100.0)
-  built.sections[0].chamber.air_ml = each(0.0, 20.0, 200.0)
-  built.sections[0].chamber.wall_ml_per_mmhg = 0.005
-  built.sections[0].resistance = each(0.0, 0.04)
-  settled = settling.settle(built, 100)
+  var circuit = tuned_rig().circuit()
+  circuit.beats_per_minute = each(70.0, 120.0)
+  circuit.pump.air_ml = each(20.0, 100.0)
+  circuit.sections[0].chamber.air_ml = each(0.0, 20.0, 200.0)
+  circuit.sections[0].chamber.wall_ml_per_mmhg = 0.005
+  circuit.sections[0].resistance = each(0.0, 0.04)
+  settled = settling.settle(circuit, 100)
   if not doubts(settled, 100, []).is_empty() { return }
-  fine = settling.settle(Circuit { ..built, samples_per_beat: 128_000 }, 100)
+  fine = settling.settle(Circuit { ..circuit, samples_per_beat: 128_000 }, 100)
   right = checked_readings(readings.measure(fine))
   for i, (_, value) in checked_readings(readings.measure(settled)) {
     expect value.is_near(right[i].1, max(0.03 * value.abs(), 0.1))
@@ -147,8 +147,8 @@ test "readings that aren't doubted are near those from a far shorter step" {
 
 // No reading of this rig moves by 2% in either check.
 fn tuned_example(samples_per_beat: SamplesPerBeat) -> SettledBeat {
-  built = tuned_rig().circuit()
-  settling.settle(Circuit { ..built, samples_per_beat }, 100)
+  circuit = tuned_rig().circuit()
+  settling.settle(Circuit { ..circuit, samples_per_beat }, 100)
 }
 
 // A target that `inside` only just meets, at the edge that's toward `outside`.
@@ -197,11 +197,11 @@ test "the quick check's lines are followed by one for each changed verdict, and 
 }
 
 test "a changed verdict gets its line even if the quick check named that reading" {
-  var built = tuned_rig().circuit()
-  built.valve.closing_ms = 150.0
-  built.sections[0].chamber.air_ml = 20.0
+  var circuit = tuned_rig().circuit()
+  circuit.valve.closing_ms = 150.0
+  circuit.sections[0].chamber.air_ml = 20.0
   runs =
-    [200, 1600].map(count => settling.settle(Circuit { ..built, samples_per_beat: count }, 100))
+    [200, 1600].map(count => settling.settle(Circuit { ..circuit, samples_per_beat: count }, 100))
   lines = doubts(runs[0], 100, [target_between(:diastolic_mmhg, runs[0], runs[1])])
   named = lines.filter(line => line.contains("the diastolic pressure is"))
   expect named.map(line => Text(line.cut(',').0))

@@ -5,7 +5,7 @@ import system
 import ./knobs { Position }
 import ./outcomes
 import ./report
-import ./rig { Rig }
+import ./rigs { Rig }
 import ./series { Series }
 import ./summary { Row }
 
@@ -39,8 +39,8 @@ fn read_rig(options: Options) -> Rig {
     fail Failure { trouble: :bad_input, message: "{e}" }
   }
 
-  var bench = rig.parse(text) catch e { fail Failure { trouble: :bad_input, message: e.message } }
-  if options.summary and (options.condition is not none or bench.conditions().is_empty()) {
+  var rig = rigs.parse(text) catch e { fail Failure { trouble: :bad_input, message: e.message } }
+  if options.summary and (options.condition is not none or rig.conditions().is_empty()) {
     fail Failure {
       trouble: :bad_input,
       message: "--summary needs a whole series: a rig file with conditions, and no --condition",
@@ -51,13 +51,13 @@ fn read_rig(options: Options) -> Rig {
     (name, digits) = move.cut_last('=')
     position = read_position(digits)
       else fail Failure { trouble: :bad_input, message: "--set {move}: expected KNOB=POSITION" }
-    bench.set(name, position) catch e { fail Failure { trouble: :bad_input, message: e.message } }
+    rig.set(name, position) catch e { fail Failure { trouble: :bad_input, message: e.message } }
   }
 
-  wanted = options.condition else return bench
-  condition = bench.conditions().first_where(condition => condition.name == wanted)
+  wanted = options.condition else return rig
+  condition = rig.conditions().first_where(condition => condition.name == wanted)
     else fail Failure { trouble: :bad_input, message: "there's no condition named {wanted}" }
-  bench.under(condition)
+  rig.under(condition)
 }
 
 fn read_position(digits: Str?) -> Position? { Position.of(try knobs.Number.read(try digits)) }
@@ -97,10 +97,10 @@ fn save_csv(path: Path, text: Str) {
   }
 }
 
-fn run_single(start: Rig, options: Options) -> u8 {
+fn run_single(rig: Rig, options: Options) -> u8 {
   // The CSV and the exit code come from one run of this rig.
   claim outcomes.run.calls.size <= 1
-  claim before outcomes.run(given, as_set) { identical(given, start) and as_set == options.as_set }
+  claim before outcomes.run(given, as_set) { identical(given, rig) and as_set == options.as_set }
   claim before report.samples_csv(beat) {
     any outcomes.run(_, _) returned outcome { identical(beat, outcome.settled) }
   }
@@ -112,7 +112,7 @@ fn run_single(start: Rig, options: Options) -> u8 {
     }
   }
 
-  outcome = outcomes.run(start, options.as_set) catch e {
+  outcome = outcomes.run(rig, options.as_set) catch e {
     fail Failure { trouble: :unsettled, message: "the rig didn't settle: {e.message()}" }
   }
 
@@ -149,15 +149,15 @@ spec fn missed_after_passing_over(row: Row) -> Bool {
     and searched.has_unsettled
 }
 
-fn run_series(start: Rig, options: Options) -> u8 {
-  require not start.conditions().is_empty()
+fn run_series(rig: Rig, options: Options) -> u8 {
+  require not rig.conditions().is_empty()
 
   // Every condition is run once, on this rig, and the summary has the rows that they left.
   claim Series.new.calls.size <= 1
-  claim before Series.new(given, as_set) { identical(given, start) and as_set == options.as_set }
+  claim before Series.new(given, as_set) { identical(given, rig) and as_set == options.as_set }
   claim before summary.text(_, rows) {
-    rows.size == start.conditions().size
-      and (every i, row in rows { row.name == start.conditions()[i].name })
+    rows.size == rig.conditions().size
+      and (every i, row in rows { row.name == rig.conditions()[i].name })
       and Series.run_next.calls.size == rows.size
       and ((any Series.run_next(state) returned _ { identical(rows, state.rows[..]) })
         or any Series.run_next(state) failed _ { identical(rows, state.rows[..]) })
@@ -199,10 +199,10 @@ fn run_series(start: Rig, options: Options) -> u8 {
     any summary.text(_, rows) returned _ { is_exit_code_of(result, rows) }
   }
 
-  conditions = start.conditions()
-  var progress = Series(start, options.as_set), samples = report.start_csv(is_series: true)
+  conditions = rig.conditions()
+  var progress = Series(rig, options.as_set), samples = report.start_csv(is_series: true)
   for index, condition in conditions {
-    invariant progress.rows.size == index and identical(progress.rig, start)
+    invariant progress.rows.size == index and identical(progress.rig, rig)
     invariant if options.summary { print_part.calls.size == 0 }
     invariant if options.csv is not none {
       report.add_csv_rows.calls.size == progress.rows.count(row => row.findings is not none)
@@ -241,7 +241,7 @@ fn run_series(start: Rig, options: Options) -> u8 {
     }
   }
 
-  print_part(summary.text(start.knobs, progress.rows))
+  print_part(summary.text(rig.knobs, progress.rows))
   if options.csv is some(file) and progress.rows.any(row => row.findings is not none) {
     save_csv(file.path(), samples.take_text())
   }
@@ -252,13 +252,13 @@ fn run_series(start: Rig, options: Options) -> u8 {
 fn run(options: Options) -> u8 {
   // What's run is the rig as it was read.
   claim run_single.calls.size + run_series.calls.size <= 1
-  claim before run_single(start, asked) {
-    identical(asked, options) and any read_rig(_) returned given { identical(start, given) }
+  claim before run_single(rig, asked) {
+    identical(asked, options) and any read_rig(_) returned given { identical(rig, given) }
   }
 
-  claim before run_single(start, _) { start.conditions().is_empty() and not options.summary }
-  claim before run_series(start, asked) {
-    identical(asked, options) and any read_rig(_) returned given { identical(start, given) }
+  claim before run_single(rig, _) { rig.conditions().is_empty() and not options.summary }
+  claim before run_series(rig, asked) {
+    identical(asked, options) and any read_rig(_) returned given { identical(rig, given) }
   }
 
   claim if succeeds {
@@ -275,13 +275,9 @@ fn run(options: Options) -> u8 {
       and io.is_same_file(path, options.rig_file.path()) returned false
   }
 
-  start = read_rig(options)
+  rig = read_rig(options)
   protect_rig_file(options)
-  if start.conditions().is_empty() {
-    run_single(start, options)
-  } else {
-    run_series(start, options)
-  }
+  if rig.conditions().is_empty() { run_single(rig, options) } else { run_series(rig, options) }
 }
 
 fn main() -> u8 {

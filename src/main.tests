@@ -1,6 +1,6 @@
 // What the tests of the whole command share. They're in command/, with a file for each subject.
 import server/scenarios { CommandResult }
-import ./benches { Change, aortic_file, series_file, set_max_beats, set_samples }
+import ./fixtures { Change, aortic_file, series_file, set_max_beats, set_samples }
 
 // Runs the real main on a simulated machine, with this text in rig.json.
 pub fn with_file(text: Str, scene: fn()) {

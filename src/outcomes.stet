@@ -4,7 +4,7 @@ import ./knobs { Knob }
 import ./phases
 import ./readings { Readings }
 import ./report
-import ./rig { Rig }
+import ./rigs { Rig }
 import ./settling { SettledBeat }
 import ./targets { Verdict }
 import ./tuning { Coverage }
@@ -23,38 +23,38 @@ pub data Outcome { report: Text, settled: SettledBeat, findings: Findings }
 
 // Whether this is the beat that the rig settles to, at the settings in the report.
 spec fn is_at_reported_settings(beat: SettledBeat) -> Bool {
-  any report.settings(_, bench) returned _ {
-    bench.settle() returns settled and identical(beat, settled)
+  any report.settings(_, reported) returned _ {
+    reported.settle() returns settled and identical(beat, settled)
   }
 }
 
 // Fails if the rig doesn't settle. With `as_set`, it turns no knobs.
-pub fn run(start: Rig, as_set: Bool) -> Outcome {
+pub fn run(rig: Rig, as_set: Bool) -> Outcome {
   // There's one set of settings, and it's the rig as it was given, with only unlocked knobs turned.
   claim report.settings.calls.size <= 1
-  claim before report.settings(was, bench) {
-    identical(was, start)
-      and rig.is_same_bench(bench, was)
-      and (not as_set or identical(bench, was))
+  claim before report.settings(was, reported) {
+    identical(was, rig)
+      and rigs.is_turned_from(reported, was)
+      and (not as_set or identical(reported, was))
   }
 
   // Every number and verdict is for those settings.
   claim before report.verdicts(shown, _) {
-    any report.settings(_, bench) returned _ {
-      bench.settle() returns settled
-        and identical(shown, targets.judge(bench.targets(), readings.measure(settled)))
+    any report.settings(_, reported) returned _ {
+      reported.settle() returns settled
+        and identical(shown, targets.judge(reported.targets(), readings.measure(settled)))
     }
   }
 
   // What's said of the search comes from the one that chose those settings.
-  claim before tuning.tune(from) { identical(from, start) }
+  claim before tuning.tune(from) { identical(from, rig) }
   claim before report.verdicts(_, coverage) {
     if as_set {
       coverage is none
     } else {
       any tuning.tune(_) returned search {
         coverage == search.coverage
-          and any report.settings(_, bench) returned _ { identical(bench, search.rig) }
+          and any report.settings(_, reported) returned _ { identical(reported, search.rig) }
       }
     }
   }
@@ -72,24 +72,29 @@ pub fn run(start: Rig, as_set: Bool) -> Outcome {
 
   // With no warning, a much shorter time step gives the same verdicts.
   claim if succeeds {
-    report.step_warning called or any report.settings(_, bench) returned _ {
-      bench.settle() returns settled
-        and accuracy.keeps_verdicts(settled, bench.max_beats(), bench.targets())
+    report.step_warning called or any report.settings(_, reported) returned _ {
+      reported.settle() returns settled
+        and accuracy.keeps_verdicts(settled, reported.max_beats(), reported.targets())
     }
   }
 
   // With a warning, it names each reading whose verdict that step would change.
   claim before report.step_warning(shown) {
-    any report.settings(_, bench) returned _ {
-      bench.settle() returns settled
-        and accuracy.names_changed_verdicts(shown, settled, bench.max_beats(), bench.targets())
+    any report.settings(_, reported) returned _ {
+      reported.settle() returns settled
+        and accuracy.names_changed_verdicts(
+          shown,
+          settled,
+          reported.max_beats(),
+          reported.targets(),
+        )
     }
   }
 
   // The findings are what the report was given, so a summary can't say anything else.
   claim if succeeds {
     kept = result.findings
-    (any report.settings(_, bench) returned _ { identical(kept.knobs, bench.knobs) })
+    (any report.settings(_, reported) returned _ { identical(kept.knobs, reported.knobs) })
       and (any report.verdicts(shown, _) returned _ { identical(kept.verdicts, shown) })
       and (any report.verdicts(_, coverage) returned _ { kept.coverage == coverage })
       and identical(kept.readings, readings.measure(result.settled))
@@ -97,22 +102,22 @@ pub fn run(start: Rig, as_set: Bool) -> Outcome {
       and kept.never_seats == every sample in result.settled.beat.samples { sample.opening > 0.0 }
   }
 
-  tuned: tuning.Tuned? = if as_set { none } else { tuning.tune(start) }
-  bench = tuned?.rig else start
-  settled = bench.settle()
+  tuned: tuning.Tuned? = if as_set { none } else { tuning.tune(rig) }
+  reported = tuned?.rig else rig
+  settled = reported.settle()
   found = readings.measure(settled)
-  verdicts = targets.judge(bench.targets(), found)
+  verdicts = targets.judge(reported.targets(), found)
   var sections: List<Text> = [
-    report.settings(start, bench),
+    report.settings(rig, reported),
     report.verdicts(verdicts, tuned?.coverage),
     report.measurements(settled, found),
     report.volumes(settled, found),
     report.waveforms(settled),
   ]
-  doubts = accuracy.doubts(settled, bench.max_beats(), bench.targets())
+  doubts = accuracy.doubts(settled, reported.max_beats(), reported.targets())
   if not doubts.is_empty() { sections.insert(0, report.step_warning(doubts)) }
   findings = Findings {
-    knobs: bench.knobs,
+    knobs: reported.knobs,
     readings: found,
     verdicts,
     coverage: tuned?.coverage,

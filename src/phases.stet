@@ -1,5 +1,5 @@
 // Divides a beat into forward flow, closing and leakage, and adds up the water in each.
-import ./circuit { Sample }
+import ./circuits { Sample }
 
 pub table Phase | letter: Str {
   forward       | "F"

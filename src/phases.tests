@@ -1,4 +1,4 @@
-import ./circuit { Picoliters }
+import ./circuits { Picoliters }
 
 fn beat(steps: [(Picoliters, F64)]) -> List<Sample> {
   steps.map(((volume, opening)) => Sample {

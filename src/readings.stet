@@ -1,5 +1,5 @@
 // What's measured on a settled beat.
-import ./circuit { Sample, picoliters_per_ml }
+import ./circuits { Sample, picoliters_per_ml }
 import ./phases { Tallies }
 import ./settling { SettledBeat }
 

@@ -1,34 +1,34 @@
-import ./benches { plain_circuit }
-import ./circuit { Circuit }
+import ./fixtures { plain_circuit }
+import ./circuits { Circuit }
 import ./phases { Tally }
 
-fn readings_of(rig: Circuit) -> Readings { measure(settling.settle(rig, 200)) }
+fn readings_of(circuit: Circuit) -> Readings { measure(settling.settle(circuit, 200)) }
 
 test "the forward volume is the stroke, less what the pump chamber swallows" {
-  var rig = Circuit { ..plain_circuit(), samples_per_beat: 4000 }
-  rig.pump.wall_ml_per_mmhg = 0.002
-  rig.inlet.closing_ms = 1.0
-  found = readings_of(rig)
+  var circuit = Circuit { ..plain_circuit(), samples_per_beat: 4000 }
+  circuit.pump.wall_ml_per_mmhg = 0.002
+  circuit.inlet.closing_ms = 1.0
+  found = readings_of(circuit)
   swallowed = 0.002 * (found.systolic_mmhg - 10.0)
   expect ml(found.tallies.forward.volume).is_near(80.0 - swallowed, 0.2)
 }
 
 test "the mean pressure is the reservoir's, plus the flow times the resistance" {
-  var rig = Circuit { ..plain_circuit(), beats_per_minute: each(45.0, 120.0) }
-  rig.sections[0].tube.bore_mm = 60.0  // This is too wide to add friction of its own.
-  found = readings_of(rig)
+  var circuit = Circuit { ..plain_circuit(), beats_per_minute: each(45.0, 120.0) }
+  circuit.sections[0].tube.bore_mm = 60.0  // This is too wide to add friction of its own.
+  found = readings_of(circuit)
   expect found.mean_mmhg.is_near(10.0 + 1.2 * found.output_l_per_min * 1000.0 / 60.0, 0.1)
   expect found.diastolic_mmhg < found.mean_mmhg < found.systolic_mmhg
 }
 
 test "a quick, short valve measures as its own open area, in any fluid" {
-  var rig = plain_circuit()
-  rig.fluid.density_g_per_ml = each(1.0, 1.2)
-  rig.valve.open_area_cm2 = each(0.8, 2.0)
-  rig.valve.opening_ms = 1.0
-  rig.valve.length_mm = 0.1
-  ejection = readings_of(rig).ejection else panic("the valve opens")
-  expect (ejection.orifice_cm2 / rig.valve.open_area_cm2).is_near(1.0, 0.01)
+  var circuit = plain_circuit()
+  circuit.fluid.density_g_per_ml = each(1.0, 1.2)
+  circuit.valve.open_area_cm2 = each(0.8, 2.0)
+  circuit.valve.opening_ms = 1.0
+  circuit.valve.length_mm = 0.1
+  ejection = readings_of(circuit).ejection else panic("the valve opens")
+  expect (ejection.orifice_cm2 / circuit.valve.open_area_cm2).is_near(1.0, 0.01)
   expect ejection.mean_drop_mmhg < ejection.peak_drop_mmhg
 }
 
@@ -47,10 +47,10 @@ test "slower leaflets lose more in closing, and a wider gap leaks more" {
 }
 
 test "a stuck valve has no pressure drop or regurgitant fraction to report" {
-  var rig = plain_circuit()
-  rig.valve.leak_area_cm2 = 0.0
-  rig.valve.cracking_mmhg = 1e6
-  found = readings_of(rig)
+  var circuit = plain_circuit()
+  circuit.valve.leak_area_cm2 = 0.0
+  circuit.valve.cracking_mmhg = 1e6
+  found = readings_of(circuit)
   expect found.ejection is none and regurgitant_percent(found.tallies) is none
   expect found.tallies.leakage.samples == 1000
 }

@@ -5,7 +5,7 @@ import ./knobs { position_text }
 import ./phases { Tally }
 import ./plot { Trace }
 import ./readings { Readings, ml }
-import ./rig { Rig }
+import ./rigs { Rig }
 import ./settling { SettledBeat }
 import ./targets { Verdict }
 import ./tuning { Coverage }

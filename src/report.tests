@@ -1,8 +1,8 @@
-import ./benches { aortic_file, plain_circuit }
+import ./fixtures { aortic_file, plain_circuit }
 import ./phases { Tallies }
 import ./readings { Ejection }
 import ./targets { Target }
-import ./circuit
+import ./circuits
 
 // It has 1,000 samples, of 1 ms each.
 fn plain_beat() -> SettledBeat { settling.settle(plain_circuit(), 100) }
@@ -50,7 +50,7 @@ test "a valve that passes no water has no drop or fraction printed" {
 }
 
 test "each phase is printed with its own volume, time and samples" {
-  settled = settling.settle(circuit.Circuit { ..plain_circuit(), beats_per_minute: 30.0 }, 100)
+  settled = settling.settle(circuits.Circuit { ..plain_circuit(), beats_per_minute: 30.0 }, 100)
   expect volumes(settled, distinct_readings) == """
     Volumes per beat
       phase           mL      ms  samples
@@ -86,7 +86,7 @@ test "each target is printed with its own reading and verdict" {
 }
 
 test "a setting is printed in full, and says whether to turn the knob" {
-  before = rig.parse(aortic_file([
+  before = rigs.parse(aortic_file([
     (`"at": 3, "step": 0.5`, `"at": 3, "locked": true, "step": 0.5`),
     (`"step": 0.1`, `"step": 0.0001`),
   ]))

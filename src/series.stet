@@ -1,6 +1,6 @@
 // Runs a rig's conditions in order, carrying the knobs' positions from each one to the next.
 import ./outcomes { Outcome }
-import ./rig { Rig }
+import ./rigs { Rig }
 import ./summary { Row }
 
 // `rig` stays as it was read, so no condition can pick up another's fields.
@@ -13,10 +13,10 @@ pub type Series {
   claim @rows.size <= @rig.conditions().size
   claim every i, row in @rows { row.name == @rig.conditions()[i].name }
 
-pub fn Series.new(start: Rig, as_set: Bool) -> Series {
-  claim result.clicks == start.knobs.map(knob => knob.click)
+pub fn Series.new(rig: Rig, as_set: Bool) -> Series {
+  claim result.clicks == rig.knobs.map(knob => knob.click)
 
-  Series { rig: start, as_set, clicks: start.knobs.map(knob => knob.click), rows: [] }
+  Series { rig, as_set, clicks: rig.knobs.map(knob => knob.click), rows: [] }
 }
 
 // Fails if the condition doesn't settle, which turns no knob. The series can still go on.
@@ -27,11 +27,11 @@ pub fn Series.run_next(edit self) -> Outcome {
 
   // The condition is run once, as the plain rig that it stands for, from where the knobs are.
   claim outcomes.run.calls.size == 1
-  claim before outcomes.run(start, as_set) {
+  claim before outcomes.run(given, as_set) {
     was = old self
     as_set == was.as_set
       and identical(
-        start,
+        given,
         was.rig.under(was.rig.conditions()[was.rows.size]).with_clicks(was.clicks),
       )
   }

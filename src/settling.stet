@@ -1,5 +1,5 @@
 // Runs beats from rest until two in a row agree. Only this module can make a SettledBeat.
-import ./circuit { Circuit, Sample, State }
+import ./circuits { Circuit, Sample, State }
 
 const agreeing_mmhg = 0.01
 const agreeing_ml_per_s = 0.1
@@ -23,36 +23,36 @@ pub type SettledBeat {
   claim nth_beat(@circuit, @number - 1) is some(earlier) and identical(@previous, earlier)
   claim nth_beat(@circuit, @number) is some(later) and identical(@beat, later)
 
-pub type Unsettled = still_changing(beats: Int) | broke_down(beat: Int, circuit.Breakdown)
+pub type Unsettled = still_changing(beats: Int) | broke_down(beat: Int, circuits.Breakdown)
 
 // The beats of a run from rest, counted from 1. This is none once the rig has broken down.
-pub spec fn nth_beat(rig: Circuit, number: Int) -> Beat? {
+pub spec fn nth_beat(circuit: Circuit, number: Int) -> Beat? {
   if number < 1 { return none }
-  (beat, _) = try one_beat(rig, try state_after(rig, number - 1))
+  (beat, _) = try one_beat(circuit, try state_after(circuit, number - 1))
   beat
 }
 
 // Whether this beat agrees with the one just before it.
-pub spec fn repeats_at(rig: Circuit, number: Int) -> Bool {
-  nth_beat(rig, number - 1) is some(earlier)
-    and nth_beat(rig, number) is some(later)
-    and are_alike(earlier, later, rig.stroke_ml)
+pub spec fn repeats_at(circuit: Circuit, number: Int) -> Bool {
+  nth_beat(circuit, number - 1) is some(earlier)
+    and nth_beat(circuit, number) is some(later)
+    and are_alike(earlier, later, circuit.stroke_ml)
 }
 
-spec fn state_after(rig: Circuit, beats: Int) -> State? {
+spec fn state_after(circuit: Circuit, beats: Int) -> State? {
   // A rig that has broken down doesn't start again.
-  claim result is none or every fewer in 0..beats { state_after(rig, fewer) is not none }
+  claim result is none or every fewer in 0..beats { state_after(circuit, fewer) is not none }
 
-  if beats <= 0 { return rig.at_rest() }
-  (_, end) = try one_beat(rig, try state_after(rig, beats - 1))
+  if beats <= 0 { return circuit.at_rest() }
+  (_, end) = try one_beat(circuit, try state_after(circuit, beats - 1))
   end
 }
 
 // Only claims use this, since they can't call `run_beat`, which edits its argument.
-fn one_beat(rig: Circuit, start: State) -> (Beat, State)? {
+fn one_beat(circuit: Circuit, start: State) -> (Beat, State)? {
   var state = copy start
-  samples = rig.run_beat(edit state) catch _ { return none }
-  (Beat { samples, gained_ml: rig.gained_ml(state) }, state)
+  samples = circuit.run_beat(edit state) catch _ { return none }
+  (Beat { samples, gained_ml: circuit.gained_ml(state) }, state)
 }
 
 // The rule in NOTES.md. It has its own copy of each limit, so that a slip in the code's shows.
@@ -87,34 +87,35 @@ fn samples_agree(a: Sample, b: Sample) -> Bool {
 }
 
 // This always starts from rest, so the same settings give the same beat whatever was tried before.
-pub fn settle(rig: Circuit, max_beats: BeatCount) -> SettledBeat {
-  claim if succeeds { identical(result.circuit, rig) }
+pub fn settle(circuit: Circuit, max_beats: BeatCount) -> SettledBeat {
+  claim if succeeds { identical(result.circuit, circuit) }
 
   // It stops at the first beat that repeats, and only gives up if none does in time.
   claim if succeeds {
-    result.number <= max_beats and every number in 1..result.number { not repeats_at(rig, number) }
+    result.number <= max_beats
+      and every number in 1..result.number { not repeats_at(circuit, number) }
   }
 
   claim if fails {
-    every number in 1..=max_beats { not repeats_at(rig, number) }
+    every number in 1..=max_beats { not repeats_at(circuit, number) }
   }
 
-  var state = rig.at_rest(), previous: Beat? = none
+  var state = circuit.at_rest(), previous: Beat? = none
   for number in 1..=max_beats {
-    invariant state_after(rig, number - 1) is some(start) and identical(state, start)
-    invariant identical(previous, nth_beat(rig, number - 1))
-    invariant every earlier in 1..number { not repeats_at(rig, earlier) }
+    invariant state_after(circuit, number - 1) is some(start) and identical(state, start)
+    invariant identical(previous, nth_beat(circuit, number - 1))
+    invariant every earlier in 1..number { not repeats_at(circuit, earlier) }
 
-    samples = rig.run_beat(edit state) catch e {
+    samples = circuit.run_beat(edit state) catch e {
       // No later beat can agree, since there are none.
-      prove every later in number..=max_beats { nth_beat(rig, later) is none }
+      prove every later in number..=max_beats { nth_beat(circuit, later) is none }
 
       fail Unsettled.broke_down(number, e)
     }
 
-    beat = Beat { samples, gained_ml: rig.gained_ml(state) }
-    if previous is some(earlier) and beats_agree(earlier, beat, rig.stroke_ml) {
-      return SettledBeat { circuit: rig, number, previous: earlier, beat }
+    beat = Beat { samples, gained_ml: circuit.gained_ml(state) }
+    if previous is some(earlier) and beats_agree(earlier, beat, circuit.stroke_ml) {
+      return SettledBeat { circuit, number, previous: earlier, beat }
     }
 
     previous = beat

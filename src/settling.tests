@@ -1,42 +1,43 @@
-import ./benches { plain_circuit }
+import ./fixtures { plain_circuit }
 
 fn mean_pressure(samples: [Sample]) -> F64 {
   samples.sum(sample => sample.downstream_mmhg) / F64(samples.size)
 }
 
 test "a settled beat is the same as one from much later" {
-  var rig = Circuit { ..plain_circuit(), samples_per_beat: 200 }
-  rig.sections[0].chamber.air_ml = each(50.0, 1000.0, 20_000.0)
-  settled = settle(rig, 1000)
-  var state = rig.at_rest()
-  for _ in 0..3 * settled.number { _ = rig.run_beat(edit state) }
-  expect mean_pressure(rig.run_beat(edit state)).is_near(mean_pressure(settled.beat.samples), 0.005)
+  var circuit = Circuit { ..plain_circuit(), samples_per_beat: 200 }
+  circuit.sections[0].chamber.air_ml = each(50.0, 1000.0, 20_000.0)
+  settled = settle(circuit, 1000)
+  var state = circuit.at_rest()
+  for _ in 0..3 * settled.number { _ = circuit.run_beat(edit state) }
+  expect mean_pressure(circuit.run_beat(edit state))
+    .is_near(mean_pressure(settled.beat.samples), 0.005)
 }
 
 test "the measured beat is the first from rest that agrees with the one just before it" {
-  rig = Circuit { ..plain_circuit(), samples_per_beat: 200, stroke_ml: each(70.0, 80.0, 90.0) }
-  settled = settle(rig, 100)
-  var state = rig.at_rest(), beats = List<Beat>()
+  circuit = Circuit { ..plain_circuit(), samples_per_beat: 200, stroke_ml: each(70.0, 80.0, 90.0) }
+  settled = settle(circuit, 100)
+  var state = circuit.at_rest(), beats = List<Beat>()
   for _ in 0..settled.number {
-    samples = rig.run_beat(edit state)
-    beats.push(Beat { samples, gained_ml: rig.gained_ml(state) })
+    samples = circuit.run_beat(edit state)
+    beats.push(Beat { samples, gained_ml: circuit.gained_ml(state) })
   }
 
   expect beats.last_items(2) == [settled.previous, settled.beat]
   for i in 1..beats.size {
-    expect beats_agree(beats[i - 1], beats[i], rig.stroke_ml) == (i == beats.size - 1)
+    expect beats_agree(beats[i - 1], beats[i], circuit.stroke_ml) == (i == beats.size - 1)
   }
 }
 
 test "a huge chamber that's still filling hasn't settled, though its waveforms agree" {
-  var rig = plain_circuit()
-  rig.sections[0].chamber.wall_ml_per_mmhg = 1e6
-  var state = rig.at_rest()
-  for _ in 0..5 { _ = rig.run_beat(edit state) }
-  first = rig.run_beat(edit state)
-  second = rig.run_beat(edit state)
+  var circuit = plain_circuit()
+  circuit.sections[0].chamber.wall_ml_per_mmhg = 1e6
+  var state = circuit.at_rest()
+  for _ in 0..5 { _ = circuit.run_beat(edit state) }
+  first = circuit.run_beat(edit state)
+  second = circuit.run_beat(edit state)
   expect every i in 0..first.size { samples_agree(first[i], second[i]) }
-  expect settle(rig, 20) fails :still_changing(20)
+  expect settle(circuit, 20) fails :still_changing(20)
 }
 
 test "the beat limit is exact" {
@@ -75,7 +76,7 @@ test "beats agree up to each limit, in either direction, and no further" {
 }
 
 test "a breakdown says which beat it was in" {
-  var rig = plain_circuit()
-  rig.inlet.open_area_cm2 = 0.01
-  expect settle(rig, 100) fails :broke_down(1, :cavitation)
+  var circuit = plain_circuit()
+  circuit.inlet.open_area_cm2 = 0.01
+  expect settle(circuit, 100) fails :broke_down(1, :cavitation)
 }

@@ -3,7 +3,7 @@
 import cores
 import random
 import ./readings
-import ./rig { Rig }
+import ./rigs { Rig }
 import ./steering { Lever, dot }
 import ./targets
 
@@ -49,14 +49,14 @@ spec fn is_within(setting: [Int], reaches: [(Int, Int)]) -> Bool {
 
 // Returns the rig with its knobs turned. If it already meets its targets, or settles nowhere, it's
 // returned as it is.
-pub fn tune(start: Rig) -> Tuned {
-  claim rig.is_same_bench(result.rig, start)
+pub fn tune(rig: Rig) -> Tuned {
+  claim rigs.is_turned_from(result.rig, rig)
 
   // If it says that it tried every setting, it doesn't hide one at which the rig doesn't settle.
   claim if result.coverage.is_complete and not result.coverage.has_unsettled {
     every setting: Setting {
-      if is_within(setting, start.knobs.map(knob => knob.reach())) {
-        try_setting(start, setting) is not none
+      if is_within(setting, rig.knobs.map(knob => knob.reach())) {
+        try_setting(rig, setting) is not none
       }
     }
   }
@@ -64,28 +64,28 @@ pub fn tune(start: Rig) -> Tuned {
   // Nor does it hide one that misses fewer targets.
   claim if result.coverage.is_complete {
     every setting: Setting {
-      if is_within(setting, start.knobs.map(knob => knob.reach()))
-          and try_setting(start, setting) is some(other) {
-        try_setting(start, result.rig.knobs.map(knob => knob.click)) is some(chosen)
+      if is_within(setting, rig.knobs.map(knob => knob.reach()))
+          and try_setting(rig, setting) is some(other) {
+        try_setting(rig, result.rig.knobs.map(knob => knob.click)) is some(chosen)
           and chosen.missed <= other.missed
       }
     }
   }
 
-  var search = Search { rig: start, reaches: start.knobs.map(knob => knob.reach()) }
-  search.run(start.knobs.map(knob => knob.click))
+  var search = Search { rig, reaches: rig.knobs.map(knob => knob.reach()) }
+  search.run(rig.knobs.map(knob => knob.click))
   coverage = search.coverage()
-  best = search.best() else return Tuned { rig: start, coverage }
-  Tuned { rig: start.with_clicks(best.setting), coverage }
+  best = search.best() else return Tuned { rig, coverage }
+  Tuned { rig: rig.with_clicks(best.setting), coverage }
 }
 
-fn try_setting(start: Rig, setting: Setting) -> Trial? {
-  settled = start.with_clicks(setting).settle() catch _ { return none }
+fn try_setting(rig: Rig, setting: Setting) -> Trial? {
+  settled = rig.with_clicks(setting).settle() catch _ { return none }
   found = readings.measure(settled)
   Trial {
     setting,
-    errors: start.targets().map(target => target.error(found)),
-    missed: targets.count_missed(targets.judge(start.targets(), found)),
+    errors: rig.targets().map(target => target.error(found)),
+    missed: targets.count_missed(targets.judge(rig.targets(), found)),
   }
 }
 
@@ -96,9 +96,9 @@ fn Trial.weighted(self, weights: [F64]) -> List<F64> {
 fn Trial.cost(self, weights: [F64]) -> F64 { dot(@weighted(weights), @weighted(weights)) }
 
 // Each stage only runs if the ones before it have left a target missed.
-fn Search.run(edit self, start: Setting) {
+fn Search.run(edit self, first: Setting) {
   weights = List.filled(@rig.targets().size, 1.0)
-  for trial in @try_all([start]) {
+  for trial in @try_all([first]) {
     if trial.missed > 0 { _ = @descend(trial, weights) }
   }
 
@@ -156,8 +156,8 @@ fn Search.coverage(self) -> Coverage {
 // Returns the trials of those settings that settle.
 fn Search.try_all(edit self, settings: [Setting]) -> List<Trial> {
   fresh = Set.of(settings.filter(setting => not @tried.has(setting))).keys()
-  start = @rig
-  trials = cores.map(fresh, setting => try_setting(start, setting))
+  rig = @rig
+  trials = cores.map(fresh, setting => try_setting(rig, setting))
   for i, setting in fresh { @tried[setting] = trials[i] }
   settings.filter_map(setting => @tried.get(setting) else panic("it was just tried"))
 }

@@ -1,31 +1,33 @@
-import ./benches { Change, aortic_file, set_max_beats, set_samples }
+import ./fixtures { Change, aortic_file, set_max_beats, set_samples }
 
-fn quick_rig(changes: [Change] = []) -> Rig { rig.parse(aortic_file(changes + [set_samples(300)])) }
+fn quick_rig(changes: [Change] = []) -> Rig {
+  rigs.parse(aortic_file(changes + [set_samples(300)]))
+}
 
-fn clicks(bench: Rig) -> List<Int> { bench.knobs.map(knob => knob.click) }
+fn clicks(rig: Rig) -> List<Int> { rig.knobs.map(knob => knob.click) }
 
 // The labels of the targets that the rig misses as it's set.
-fn misses(bench: Rig) -> List<Text> {
-  verdicts = targets.judge(bench.targets(), readings.measure(bench.settle()))
+fn misses(rig: Rig) -> List<Text> {
+  verdicts = targets.judge(rig.targets(), readings.measure(rig.settle()))
   verdicts.filter(verdict => not verdict.is_met).map(verdict => Text(verdict.target.of.label))
 }
 
 test "the example is tuned from every corner of its dials" {
   set_time_limit(120s)
-  start = quick_rig().with_clicks([each(0, 200), each(0, 28), each(0, 100)])
-  expect misses(tune(start).rig).is_empty()
+  rig = quick_rig().with_clicks([each(0, 200), each(0, 28), each(0, 100)])
+  expect misses(tune(rig).rig).is_empty()
 }
 
 test "a rig that meets its targets is left alone" {
-  var start =
+  var rig =
     quick_rig([(`"tolerance": 2`, `"tolerance": 200`), (`"tolerance": 0.1`, `"tolerance": 9`)])
-  start.set("air", 4)
-  expect clicks(tune(start).rig) == clicks(start)
+  rig.set("air", 4)
+  expect clicks(tune(rig).rig) == clicks(rig)
 }
 
 test "the other knobs work around a locked one" {
-  start = quick_rig([(`"at": 3, "step": 0.5`, `"at": 7, "locked": true, "step": 0.5`)])
-  tuned = tune(start).rig
+  rig = quick_rig([(`"at": 3, "step": 0.5`, `"at": 7, "locked": true, "step": 0.5`)])
+  tuned = tune(rig).rig
   expect tuned.knobs[1].position() == 7 and misses(tuned).is_empty()
 }
 
@@ -43,28 +45,28 @@ test "of two targets that contradict each other, one is met" {
 
 test "a start that doesn't settle isn't the end" {
   set_time_limit(120s)
-  start = quick_rig([set_max_beats(30)]).with_clicks([100, 28, 100])
-  expect start.settle() fails :still_changing(_)
-  expect misses(tune(start).rig).is_empty()
+  rig = quick_rig([set_max_beats(30)]).with_clicks([100, 28, 100])
+  expect rig.settle() fails :still_changing(_)
+  expect misses(tune(rig).rig).is_empty()
 }
 
 test "a rig that settles nowhere is left as it is" {
-  start = quick_rig([set_max_beats(2)])
-  expect clicks(tune(start).rig) == clicks(start)
+  rig = quick_rig([set_max_beats(2)])
+  expect clicks(tune(rig).rig) == clicks(rig)
 }
 
 test "on a small panel, no setting is better than the one chosen" {
   set_time_limit(120s)
-  start = quick_rig([
+  rig = quick_rig([
     (`"at": 60, "step": 0.5`, `"at": 30, "step": 25`),
     (`"step": 0.5`, `"step": 2`),
     (`"step": 0.1`, `"step": 3`),
   ])
-  fewest = misses(tune(start).rig).size
+  fewest = misses(tune(rig).rig).size
   for stroke in 0..=4 {
     for air in 0..=7 {
       for resistance in 0..=3 {
-        expect misses(start.with_clicks([stroke, air, resistance])).size >= fewest
+        expect misses(rig.with_clicks([stroke, air, resistance])).size >= fewest
       }
     }
   }
@@ -72,16 +74,16 @@ test "on a small panel, no setting is better than the one chosen" {
 
 test "before it gives up on a panel of 500 settings, it has tried each one" {
   set_time_limit(120s)
-  start = rig.parse(aortic_file([
+  rig = rigs.parse(aortic_file([
     set_samples(100),
     set_max_beats(2),  // so that none settles
     (`"at": 60, "step": 0.5`, `"at": 30, "step": 25`),
     (`"at": 3, "step": 0.5`, `"at": 1, "step": 1.5`),
     (`"at": 3, "step": 0.1`, `"at": 0, "step": 1.1`),
   ]))
-  var search = Search { rig: start, reaches: start.knobs.map(knob => knob.reach()) }
+  var search = Search { rig, reaches: rig.knobs.map(knob => knob.reach()) }
   expect search.reaches == [(0, 4), (0, 9), (0, 9)]
-  search.run(clicks(start))
+  search.run(clicks(rig))
   expect search.tried.size == 500
 }
 
@@ -113,7 +115,7 @@ test "balancing meets a target that the least sum of squares leaves just outside
   found = readings.measure(quick_rig([fine]).settle())
 
   // These are all met as the rig is set, but two of them pull the resistance up against the third.
-  start = quick_rig([
+  rig = quick_rig([
     fine,
     (`"value": 120,`, "\"value\": {targets.figure(found.systolic_mmhg + 1.7)},"),
     (`"value": 80,`, "\"value\": {targets.figure(found.diastolic_mmhg + 1.7)},"),
@@ -123,7 +125,7 @@ test "balancing meets a target that the least sum of squares leaves just outside
     ),
   ])
   weights = [1.0, 1.0, 1.0]
-  var search = Search { rig: start, reaches: [(60, 60), (4, 4), (0, 10_000)] }
+  var search = Search { rig, reaches: [(60, 60), (4, 4), (0, 10_000)] }
   from = search.try_all([[60, 4, 5500]])[0]
   nearest = search.descend(from, weights)
   expect nearest.missed == 1 and not search.is_done()
@@ -137,13 +139,13 @@ test "targets that were read off some real setting are met" {
   found = readings.measure(
     quick_rig().with_clicks([rng.below(201), rng.below(29), rng.below(101)]).settle()
   )
-  start = quick_rig([
+  rig = quick_rig([
     (`"value": 120,`, "\"value\": {targets.figure(found.systolic_mmhg)},"),
     (`"value": 80,`, "\"value\": {targets.figure(found.diastolic_mmhg)},"),
     (`"value": 5,`, "\"value\": {targets.figure(found.output_l_per_min)},"),
     (`"tolerance": 2`, `"tolerance": 0.3`),
   ])
-  expect misses(tune(start).rig).is_empty()
+  expect misses(tune(rig).rig).is_empty()
 }
 
 expect choices(3, 2) == [[0, 1], [0, 2], [1, 2]]
@@ -152,7 +154,7 @@ const coarse_knob_file: [u8] = embed "../test/coarse_knob.json"
 
 test "a target that needs large clicks of a coarse knob is met" {
   set_time_limit(120s)
-  expect misses(tune(rig.parse(coarse_knob_file.utf8_lossy())).rig).is_empty()
+  expect misses(tune(rigs.parse(coarse_knob_file.utf8_lossy())).rig).is_empty()
 }
 
 // In each of these, turning the named knob toward the answer makes things worse at first.
@@ -162,7 +164,7 @@ const far_air_file: [u8] = embed "../test/far_air.json"
 test "targets that are only met far along one knob's dial are met" {
   set_time_limit(120s)
   file = each(far_plug_file.utf8_lossy(), far_air_file.utf8_lossy())
-  expect misses(tune(rig.parse(file)).rig) == []
+  expect misses(tune(rigs.parse(file)).rig) == []
 }
 
 test "a sweep reaches both ends of a dial, each click of a coarse one, and none of a locked one" {

@@ -1,6 +1,6 @@
 // The samples that --csv saves.
 import server/scenarios { CommandResult, read_file, run_command, write_file }
-import ../benches { aortic_file, set_samples }
+import ../fixtures { aortic_file, set_samples }
 import ../main {
   normal, number, refused, section, short_runs, summary_start, too_fast, with_example, with_series,
 }

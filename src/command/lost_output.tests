@@ -1,6 +1,6 @@
 // What happens when the report's reader has left.
 import server/scenarios { read_file, start_command, write_file }
-import ../benches { aortic_file }
+import ../fixtures { aortic_file }
 import ../main { fast, normal, short_runs, too_fast, with_example, with_series }
 
 test "a CSV that isn't saved because the report's reader left is never lost quietly"

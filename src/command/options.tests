@@ -1,6 +1,6 @@
 // The command line, and what's refused before anything is run.
 import server/scenarios { read_file, run_command, write_file }
-import ../benches { aortic_file, plug_knob, set_samples }
+import ../fixtures { aortic_file, plug_knob, set_samples }
 import ../main { fast, normal, refused, row, short_runs, with_example, with_series }
 
 test "bad input is refused" with scenarios {

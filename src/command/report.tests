@@ -1,6 +1,6 @@
 // What a single report says.
 import server/scenarios { CommandResult, read_file, run_command }
-import ../benches { aortic_file, at_tuned_settings, set_samples }
+import ../fixtures { aortic_file, at_tuned_settings, set_samples }
 import ../main { number, row, section, with_example, with_file }
 
 test "the report has every section, in order, and a single miss exits with 1" with scenarios {

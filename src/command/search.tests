@@ -1,6 +1,6 @@
 // The settings that a search suggests, and what it says after a miss.
 import server/scenarios { CommandResult, run_command }
-import ../benches { Change, add_field, lock, plug_knob, set_max_beats, set_samples }
+import ../fixtures { Change, add_field, lock, plug_knob, set_max_beats, set_samples }
 import ../main { passed_over, row, section, with_example }
 
 test "dialing in the suggested settings gives the very same report" with scenarios {

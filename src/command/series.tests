@@ -1,6 +1,6 @@
 // A series of conditions and its summary, with the reports and without them.
 import server/scenarios { CommandResult, read_file, run_command, write_file }
-import ../benches { Change, aortic_file, lock, series_file, set_max_beats, set_samples }
+import ../fixtures { Change, aortic_file, lock, series_file, set_max_beats, set_samples }
 import ../main {
   fast, normal, passed_over, row, section, short_runs, still_changing, summary_start, too_fast,
   unsettled_warning, with_file, with_series,

@@ -1,6 +1,6 @@
 // A rig only gives numbers once it has settled.
 import server/scenarios { CommandResult, read_file, run_command }
-import ../benches { Change, at_tuned_settings, set_max_beats, set_samples }
+import ../fixtures { Change, at_tuned_settings, set_max_beats, set_samples }
 import ../main {
   fast, normal, refused, section, still_changing, summary_start, unsettled_warning, with_example,
   with_series,

@@ -1,6 +1,6 @@
 // The warning that the time step may be too long.
 import server/scenarios { run_command }
-import ../benches { Change, at_tuned_settings, set_samples }
+import ../fixtures { Change, at_tuned_settings, set_samples }
 import ../main { normal, section, with_example, with_series }
 
 test "a warning about the time step comes first" with scenarios {

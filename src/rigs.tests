@@ -1,4 +1,4 @@
-import ./benches { aortic_file, series_file, set_samples }
+import ./fixtures { aortic_file, series_file, set_samples }
 
 fn refusal(from: Str, to: Str) -> Text {
   _ = parse(aortic_file([(from, to)])) catch e { return e.message }
@@ -8,10 +8,10 @@ fn refusal(from: Str, to: Str) -> Text {
 test "each knob sets the part that names it" {
   var rig = parse(aortic_file())
   rig.set("resistance", 7)
-  built = rig.circuit()
-  expect built.stroke_ml == 60.0 and built.pump.air_ml == 20.0
-  expect built.sections.map(section => section.chamber.air_ml) == [100.0, 600.0]
-  expect built.sections.map(section => section.resistance) == [0.04, 1.6]
+  circuit = rig.circuit()
+  expect circuit.stroke_ml == 60.0 and circuit.pump.air_ml == 20.0
+  expect circuit.sections.map(section => section.chamber.air_ml) == [100.0, 600.0]
+  expect circuit.sections.map(section => section.resistance) == [0.04, 1.6]
   expect rig.knobs.map(knob => rig.unit(knob)) == ["mL stroke", "mL air", "mmHg s/mL"]
 }
 
@@ -57,7 +57,7 @@ test "a damaged file is refused, or describes a circuit" (position: u16, new_byt
 }
 
 test "each number in the file reaches its own part" {
-  built = parse(aortic_file([
+  circuit = parse(aortic_file([
     (
       `"reservoir_mmhg": 10`,
       `"fluid": {"density_g_per_ml": 1.1, "viscosity_mpa_s": 3.5}, "reservoir_mmhg": 12`,
@@ -65,14 +65,14 @@ test "each number in the file reaches its own part" {
     (`"air_ml": 20, "wall_ml_per_mmhg": 0.02`, `"air_ml": 20, "wall_ml_per_mmhg": 0.03`),
     (`"closing_ms": 50`, `"closing_ms": 50, "cracking_mmhg": 2, "length_mm": 25`),
   ])).circuit()
-  expect built == Circuit {
+  expect circuit == Circuit {
     fluid: Fluid { density_g_per_ml: 1.1, viscosity_mpa_s: 3.5 },
     beats_per_minute: 70.0,
     shape: :sine(stroke.Sine { systole: 0.35 }),
     stroke_ml: 60.0,
     reservoir_mmhg: 12.0,
     inlet: Valve { open_area_cm2: 5.0, leak_area_cm2: 0.0, opening_ms: 10.0, closing_ms: 10.0 },
-    pump: parts.Chamber { air_ml: 20.0, wall_ml_per_mmhg: 0.03 },
+    pump: Chamber { air_ml: 20.0, wall_ml_per_mmhg: 0.03 },
     valve: Valve {
       open_area_cm2: 1.8,
       leak_area_cm2: 0.01,
@@ -82,13 +82,13 @@ test "each number in the file reaches its own part" {
       length_mm: 25.0,
     },
     sections: [
-      circuit.Section {
-        chamber: parts.Chamber { air_ml: 100.0, wall_ml_per_mmhg: 0.05 },
+      Section {
+        chamber: Chamber { air_ml: 100.0, wall_ml_per_mmhg: 0.05 },
         tube: Tube { length_mm: 60.0, bore_mm: 30.0 },
         resistance: 0.04,
       },
-      circuit.Section {
-        chamber: parts.Chamber { air_ml: 600.0, wall_ml_per_mmhg: 0.02 },
+      Section {
+        chamber: Chamber { air_ml: 600.0, wall_ml_per_mmhg: 0.02 },
         tube: Tube { length_mm: 600.0, bore_mm: 25.0 },
         resistance: 0.55,
       },
@@ -102,11 +102,11 @@ test "what's left out has the default that README.md gives" {
     (`"air_ml": 20, `, ""),
     (",\n      \"resistance_mmhg_s_per_ml\": 0.04", ""),
   ]))
-  built = rig.circuit()
-  expect built.fluid == Fluid { density_g_per_ml: 1.0, viscosity_mpa_s: 1.0 }
-  expect built.valve.cracking_mmhg == 0.0 and built.valve.length_mm == 20.0
-  expect built.pump.air_ml == 0.0 and built.sections[0].resistance == 0.0
-  expect built.samples_per_beat == 4000 and rig.max_beats() == 500
+  circuit = rig.circuit()
+  expect circuit.fluid == Fluid { density_g_per_ml: 1.0, viscosity_mpa_s: 1.0 }
+  expect circuit.valve.cracking_mmhg == 0.0 and circuit.valve.length_mm == 20.0
+  expect circuit.pump.air_ml == 0.0 and circuit.sections[0].resistance == 0.0
+  expect circuit.samples_per_beat == 4000 and rig.max_beats() == 500
 }
 
 test "each limit is exact, and a number with too many places isn't rounded to fit" {

@@ -2,9 +2,9 @@
 import format
 import json { Json }
 import scan
-import ./circuit { Circuit, SamplesPerBeat }
+import ./circuits { Circuit, SamplesPerBeat, Section }
 import ./knobs { Dial, Knob, Position }
-import ./parts { Fluid, NonNegative, Positive, Tube, Valve }
+import ./parts { Chamber, Fluid, NonNegative, Positive, Tube, Valve }
 import ./settling { BeatCount, SettledBeat }
 import ./stroke
 import ./targets { Target, Targets }
@@ -13,13 +13,15 @@ import ./targets { Target, Targets }
 type Amount = fixed(json.Number) | knob(Text)
 
 type Rate = F64 where 0.0 < it <= 10_000.0, "must be above 0, and at most 10000"
-type Sections = List<Section> where it.size > 0, "needs at least one section"
+type Sections = List<SectionEntry> where it.size > 0, "needs at least one section"
 
 data Piston { beats_per_minute: Rate, stroke_ml: Amount, shape: stroke.Shape }
-data Chamber { air_ml: Amount = :fixed(json.Number.from_int(0)), wall_ml_per_mmhg: Positive }
 
-data Section {
-  chamber: Chamber,
+// An entry is a part as the file writes it, where a knob may stand for a number.
+data ChamberEntry { air_ml: Amount = :fixed(json.Number.from_int(0)), wall_ml_per_mmhg: Positive }
+
+data SectionEntry {
+  chamber: ChamberEntry,
   tube: Tube,
   resistance_mmhg_s_per_ml: Amount = :fixed(json.Number.from_int(0)),
 }
@@ -46,7 +48,7 @@ data RigFile {
   piston: Piston,
   reservoir_mmhg: NonNegative,
   inlet: Valve,
-  pump_chamber: Chamber,
+  pump_chamber: ChamberEntry,
   valve: Valve,
   sections: Sections,
   knobs: List<KnobEntry> = [],
@@ -106,7 +108,7 @@ pub fn Rig.set(edit self, name: Str, position: Position) {
 }
 
 // Whether `after` is `before` with nothing changed but the positions of unlocked knobs.
-pub spec fn is_same_bench(after: Rig, before: Rig) -> Bool {
+pub spec fn is_turned_from(after: Rig, before: Rig) -> Bool {
   identical(after.file, before.file)
     and after.knobs.size == before.knobs.size
     and every i in 0..before.knobs.size { is_same_knob(after.knobs[i], before.knobs[i]) }
@@ -120,7 +122,7 @@ spec fn is_same_knob(after: Knob, before: Knob) -> Bool {
 pub fn Rig.with_clicks(self, clicks: [Int]) -> Rig {
   require clicks.size == @knobs.size
 
-  claim is_same_bench(result, self)
+  claim is_turned_from(result, self)
   claim every i in 0..clicks.size { result.knobs[i].click == clicks[i] }
 
   var turned = @knobs
@@ -178,7 +180,7 @@ pub fn Rig.circuit(self) -> Circuit {
     inlet: @file.inlet,
     pump: @chamber(@file.pump_chamber),
     valve: @file.valve,
-    sections: @file.sections.map(section => circuit.Section {
+    sections: @file.sections.map(section => Section {
       chamber: @chamber(section.chamber),
       tube: section.tube,
       resistance: @value(section.resistance_mmhg_s_per_ml),
@@ -203,8 +205,8 @@ pub fn Rig.settle(self) -> SettledBeat {
   settling.settle(@circuit(), @file.max_beats)
 }
 
-fn Rig.chamber(self, chamber: Chamber) -> parts.Chamber {
-  parts.Chamber { air_ml: @value(chamber.air_ml), wall_ml_per_mmhg: chamber.wall_ml_per_mmhg }
+fn Rig.chamber(self, chamber: ChamberEntry) -> Chamber {
+  Chamber { air_ml: @value(chamber.air_ml), wall_ml_per_mmhg: chamber.wall_ml_per_mmhg }
 }
 
 fn Rig.value(self, amount: Amount) -> F64 {

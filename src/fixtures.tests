@@ -1,7 +1,7 @@
-// Rigs that several modules' tests share.
-import ./circuit { Circuit, Section }
+// Circuits and rig files that several modules' tests share.
+import ./circuits { Circuit, Section }
 import ./parts { Chamber, Fluid, Tube, Valve }
-import ./rig { Rig }
+import ./rigs { Rig }
 import ./stroke
 
 pub fn plain_circuit() -> Circuit {
@@ -73,9 +73,9 @@ pub const plug_knob: List<Change> = [
 pub const at_tuned_settings = "--as-set --set stroke=82 --set air=7 --set resistance=5.2"
 
 pub fn tuned_rig() -> Rig {
-  var bench = rig.parse(aortic_file())
-  bench.set("stroke", 82)
-  bench.set("air", 7)
-  bench.set("resistance", 5.2)
-  bench
+  var rig = rigs.parse(aortic_file())
+  rig.set("stroke", 82)
+  rig.set("air", 7)
+  rig.set("resistance", 5.2)
+  rig
 }
