@@ -93,8 +93,8 @@ fn rig_file(number: Int) -> Text {
   loop {
     fields = random_bench(edit rng)
     rig = parse("\{{fields}}")
-    clicks = rig.knobs.map(knob => rng.between(0, knob.reach().1))
-    settled = rig.with_clicks(clicks).settle() catch _ { continue }
+    setting = rig.knobs.map(knob => rng.between(0, knob.reach().1))
+    settled = rig.with_setting(setting).settle() catch _ { continue }
     found = readings.measure(settled)
     count = Size(rng.between(2, 5))
     wanted = rng.sample(Quantity.all, count).map(quantity => {

@@ -20,6 +20,12 @@ pub Dial is Json
 pub type Knob { pub readonly dial: Dial, pub readonly click: Int }
   claim 0 <= @click <= @dial.last_click()
 
+// The click of each of a rig's knobs, in the order of its file.
+pub type Setting = List<Int>
+
+// The lowest and the highest click that a search may turn a knob to.
+pub type Reach = (Int, Int)
+
 pub data NoSuchPosition { dial: Dial, position: Position }
 
 fn is_in_order(marks: [(Position, F64)]) -> Bool {
@@ -84,8 +90,8 @@ pub fn Knob.value(self) -> F64 {
   low_value + (high_value - low_value) * (F64(position - low) / F64(high - low))
 }
 
-// The clicks that tuning may use. A locked knob has only the one that it's at.
-pub fn Knob.reach(self) -> (Int, Int) {
+// A locked knob has only the click that it's at.
+pub fn Knob.reach(self) -> Reach {
   if @dial.locked { (@click, @click) } else { (0, @dial.last_click()) }
 }
 
@@ -95,6 +101,12 @@ pub fn Knob.turn_to(edit self, click: Int) {
   claim @click == click and identical(@dial, old @dial)
 
   @click = click
+}
+
+pub fn setting_of(panel: [Knob]) -> Setting {
+  claim result.size == panel.size and every i, knob in panel { result[i] == knob.click }
+
+  panel.map(knob => knob.click)
 }
 
 pub fn position_text(position: Position) -> Text { position.text().without_trailing_zeros() }

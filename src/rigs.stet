@@ -3,7 +3,7 @@ import format
 import json { Json }
 import scan
 import ./circuits { Circuit, SamplesPerBeat, Section }
-import ./knobs { Dial, Knob, Position }
+import ./knobs { Dial, Knob, Position, Reach, Setting, setting_of }
 import ./parts { Chamber, Fluid, NonNegative, Positive, Tube, Valve }
 import ./settling { BeatCount, SettledBeat }
 import ./stroke
@@ -118,15 +118,23 @@ spec fn is_same_knob(after: Knob, before: Knob) -> Bool {
   identical(after.dial, before.dial) and (not before.dial.locked or after.click == before.click)
 }
 
+pub fn Rig.setting(self) -> Setting { setting_of(@knobs) }
+
+pub fn Rig.reaches(self) -> List<Reach> {
+  claim result.size == @knobs.size and every i, knob in @knobs { result[i] == knob.reach() }
+
+  @knobs.map(knob => knob.reach())
+}
+
 // Each click has to be within its knob's reach.
-pub fn Rig.with_clicks(self, clicks: [Int]) -> Rig {
-  require clicks.size == @knobs.size
+pub fn Rig.with_setting(self, setting: Setting) -> Rig {
+  require setting.size == @knobs.size
 
   claim is_turned_from(result, self)
-  claim every i in 0..clicks.size { result.knobs[i].click == clicks[i] }
+  claim every i in 0..setting.size { result.knobs[i].click == setting[i] }
 
   var turned = @knobs
-  for i, edit knob in turned { knob.turn_to(clicks[i]) }
+  for i, edit knob in turned { knob.turn_to(setting[i]) }
   Rig { file: @file, knobs: turned }
 }
 

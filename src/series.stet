@@ -1,4 +1,5 @@
 // Runs a rig's conditions in order, carrying the knobs' positions from each one to the next.
+import ./knobs { Setting, setting_of }
 import ./outcomes { Outcome }
 import ./rigs { Rig }
 import ./summary { Row }
@@ -7,16 +8,16 @@ import ./summary { Row }
 pub type Series {
   pub readonly rig: Rig,
   pub readonly as_set: Bool,
-  pub readonly clicks: List<Int>,  // where the knobs are now
-  pub readonly rows: List<Row>,    // one for each condition that has been run
+  pub readonly setting: Setting,  // where the knobs are now
+  pub readonly rows: List<Row>,   // one for each condition that has been run
 }
   claim @rows.size <= @rig.conditions().size
   claim every i, row in @rows { row.name == @rig.conditions()[i].name }
 
 pub fn Series.new(rig: Rig, as_set: Bool) -> Series {
-  claim result.clicks == rig.knobs.map(knob => knob.click)
+  claim result.setting == rig.setting()
 
-  Series { rig, as_set, clicks: rig.knobs.map(knob => knob.click), rows: [] }
+  Series { rig, as_set, setting: rig.setting(), rows: [] }
 }
 
 // Fails if the condition doesn't settle, which turns no knob. The series can still go on.
@@ -32,7 +33,7 @@ pub fn Series.run_next(edit self) -> Outcome {
     as_set == was.as_set
       and identical(
         given,
-        was.rig.under(was.rig.conditions()[was.rows.size]).with_clicks(was.clicks),
+        was.rig.under(was.rig.conditions()[was.rows.size]).with_setting(was.setting),
       )
   }
 
@@ -42,20 +43,20 @@ pub fn Series.run_next(edit self) -> Outcome {
     (any outcomes.run(_, _) returned outcome { identical(result, outcome) })
       and @rows[old @rows.size].findings is some(findings)
       and identical(findings, result.findings)
-      and @clicks == findings.knobs.map(knob => knob.click)
+      and @setting == setting_of(findings.knobs)
   }
 
   claim if fails {
-    outcomes.run failed _ and @rows[old @rows.size].findings is none and @clicks == old @clicks
+    outcomes.run failed _ and @rows[old @rows.size].findings is none and @setting == old @setting
   }
 
   condition = @rig.conditions()[@rows.size]
-  outcome = outcomes.run(@rig.under(condition).with_clicks(@clicks), @as_set) catch e {
+  outcome = outcomes.run(@rig.under(condition).with_setting(@setting), @as_set) catch e {
     @rows.push(Row { name: condition.name, findings: none })
     fail e
   }
 
   @rows.push(Row { name: condition.name, findings: outcome.findings })
-  @clicks = outcome.findings.knobs.map(knob => knob.click)
+  @setting = setting_of(outcome.findings.knobs)
   outcome
 }

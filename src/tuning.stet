@@ -2,6 +2,7 @@
 // report comes from running the rig again at the setting that's chosen here.
 import cores
 import random
+import ./knobs { Reach, Setting }
 import ./readings
 import ./rigs { Rig }
 import ./steering { Lever, dot }
@@ -20,14 +21,11 @@ const balancing_rounds = 4
 const sweep_gaps = 4                     // A sweep divides each dial into this many parts.
 const yielding_errors = [1.0, 0.3, 0.0]  // what a target that's given up may still weigh
 
-// A click for each knob.
-type Setting = List<Int>
-
 // A setting at which the rig settled. Errors are counted in tolerances.
 data Trial { setting: Setting, errors: List<F64>, missed: Int }
 
 // A setting maps to none if the rig didn't settle there.
-type Search { rig: Rig, reaches: List<(Int, Int)>, tried: Map<Setting, Trial?> = Map() }
+type Search { rig: Rig, reaches: List<Reach>, tried: Map<Setting, Trial?> = Map() }
   claim every setting, trial in @tried { identical(trial, try_setting(@rig, setting)) }
 
   // No stage forgets a setting that was tried, or leaves a knob's reach narrowed.
@@ -42,7 +40,7 @@ pub data Coverage { is_complete: Bool, has_unsettled: Bool }
 
 pub data Tuned { rig: Rig, coverage: Coverage }
 
-spec fn is_within(setting: [Int], reaches: [(Int, Int)]) -> Bool {
+spec fn is_within(setting: [Int], reaches: [Reach]) -> Bool {
   setting.size == reaches.size
     and every i, click in setting { reaches[i].0 <= click <= reaches[i].1 }
 }
@@ -55,32 +53,28 @@ pub fn tune(rig: Rig) -> Tuned {
   // If it says that it tried every setting, it doesn't hide one at which the rig doesn't settle.
   claim if result.coverage.is_complete and not result.coverage.has_unsettled {
     every setting: Setting {
-      if is_within(setting, rig.knobs.map(knob => knob.reach())) {
-        try_setting(rig, setting) is not none
-      }
+      if is_within(setting, rig.reaches()) { try_setting(rig, setting) is not none }
     }
   }
 
   // Nor does it hide one that misses fewer targets.
   claim if result.coverage.is_complete {
     every setting: Setting {
-      if is_within(setting, rig.knobs.map(knob => knob.reach()))
-          and try_setting(rig, setting) is some(other) {
-        try_setting(rig, result.rig.knobs.map(knob => knob.click)) is some(chosen)
-          and chosen.missed <= other.missed
+      if is_within(setting, rig.reaches()) and try_setting(rig, setting) is some(other) {
+        try_setting(rig, result.rig.setting()) is some(chosen) and chosen.missed <= other.missed
       }
     }
   }
 
-  var search = Search { rig, reaches: rig.knobs.map(knob => knob.reach()) }
-  search.run(rig.knobs.map(knob => knob.click))
+  var search = Search { rig, reaches: rig.reaches() }
+  search.run(rig.setting())
   coverage = search.coverage()
   best = search.best() else return Tuned { rig, coverage }
-  Tuned { rig: rig.with_clicks(best.setting), coverage }
+  Tuned { rig: rig.with_setting(best.setting), coverage }
 }
 
 fn try_setting(rig: Rig, setting: Setting) -> Trial? {
-  settled = rig.with_clicks(setting).settle() catch _ { return none }
+  settled = rig.with_setting(setting).settle() catch _ { return none }
   found = readings.measure(settled)
   Trial {
     setting,

@@ -4,8 +4,6 @@ fn quick_rig(changes: [Change] = []) -> Rig {
   rigs.parse(aortic_file(changes + [set_samples(300)]))
 }
 
-fn clicks(rig: Rig) -> List<Int> { rig.knobs.map(knob => knob.click) }
-
 // The labels of the targets that the rig misses as it's set.
 fn misses(rig: Rig) -> List<Text> {
   verdicts = targets.judge(rig.targets(), readings.measure(rig.settle()))
@@ -14,7 +12,7 @@ fn misses(rig: Rig) -> List<Text> {
 
 test "the example is tuned from every corner of its dials" {
   set_time_limit(120s)
-  rig = quick_rig().with_clicks([each(0, 200), each(0, 28), each(0, 100)])
+  rig = quick_rig().with_setting([each(0, 200), each(0, 28), each(0, 100)])
   expect misses(tune(rig).rig).is_empty()
 }
 
@@ -22,7 +20,7 @@ test "a rig that meets its targets is left alone" {
   var rig =
     quick_rig([(`"tolerance": 2`, `"tolerance": 200`), (`"tolerance": 0.1`, `"tolerance": 9`)])
   rig.set("air", 4)
-  expect clicks(tune(rig).rig) == clicks(rig)
+  expect tune(rig).rig.setting() == rig.setting()
 }
 
 test "the other knobs work around a locked one" {
@@ -45,14 +43,14 @@ test "of two targets that contradict each other, one is met" {
 
 test "a start that doesn't settle isn't the end" {
   set_time_limit(120s)
-  rig = quick_rig([set_max_beats(30)]).with_clicks([100, 28, 100])
+  rig = quick_rig([set_max_beats(30)]).with_setting([100, 28, 100])
   expect rig.settle() fails :still_changing(_)
   expect misses(tune(rig).rig).is_empty()
 }
 
 test "a rig that settles nowhere is left as it is" {
   rig = quick_rig([set_max_beats(2)])
-  expect clicks(tune(rig).rig) == clicks(rig)
+  expect tune(rig).rig.setting() == rig.setting()
 }
 
 test "on a small panel, no setting is better than the one chosen" {
@@ -66,7 +64,7 @@ test "on a small panel, no setting is better than the one chosen" {
   for stroke in 0..=4 {
     for air in 0..=7 {
       for resistance in 0..=3 {
-        expect misses(rig.with_clicks([stroke, air, resistance])).size >= fewest
+        expect misses(rig.with_setting([stroke, air, resistance])).size >= fewest
       }
     }
   }
@@ -81,9 +79,9 @@ test "before it gives up on a panel of 500 settings, it has tried each one" {
     (`"at": 3, "step": 0.5`, `"at": 1, "step": 1.5`),
     (`"at": 3, "step": 0.1`, `"at": 0, "step": 1.1`),
   ]))
-  var search = Search { rig, reaches: rig.knobs.map(knob => knob.reach()) }
+  var search = Search { rig, reaches: rig.reaches() }
   expect search.reaches == [(0, 4), (0, 9), (0, 9)]
-  search.run(clicks(rig))
+  search.run(rig.setting())
   expect search.tried.size == 500
 }
 
@@ -137,7 +135,7 @@ test "targets that were read off some real setting are met" {
   set_time_limit(120s)
   var rng = random.new(each(1, 2, 3, 4, 5, 6, 7, 8))
   found = readings.measure(
-    quick_rig().with_clicks([rng.below(201), rng.below(29), rng.below(101)]).settle()
+    quick_rig().with_setting([rng.below(201), rng.below(29), rng.below(101)]).settle()
   )
   rig = quick_rig([
     (`"value": 120,`, "\"value\": {targets.figure(found.systolic_mmhg)},"),
