@@ -16,6 +16,16 @@ const vapor_mmhg = 47.0 - atmosphere_mmhg  // Water at body temperature boils be
 const max_newton_rounds = 100
 const newton_tolerance = 1e-7
 
+// A node is a place that has a pressure. They're numbered round the loop, so the first and the last
+// are the reservoir, and each of the others is a chamber.
+const reservoir_node: Size = 0
+pub const pump_node: Size = 1
+pub const first_section_node: Size = 2
+
+// A passage is a valve or a tube. It has the number of the node that it drains, and fills the next.
+const inlet_passage: Size = reservoir_node
+const valve_passage: Size = pump_node
+
 pub type SamplesPerBeat = Int where 100 <= it <= max_samples_per_beat
 pub type Picoliters = Int where -max_sample_picoliters <= it <= max_sample_picoliters
 
@@ -46,12 +56,10 @@ pub data Sample {
   opening: F64,
 }
 
-// `pressures` has the reservoir at both ends, and the chambers between. `flows[i]` runs from
-// `pressures[i]` to `pressures[i + 1]`, and `passed_ml[i]` is its net volume since rest.
 pub data State {
-  pressures: List<F64>,
-  flows: List<F64>,
-  passed_ml: List<F64>,
+  pressures: List<F64>,  // at each node
+  flows: List<F64>,      // through each passage
+  passed_ml: List<F64>,  // the net volume through each passage since rest
   inlet_opening: F64,
   valve_opening: F64,
 }
@@ -72,27 +80,31 @@ pub fn Sample.drop_mmhg(self) -> F64 { @upstream_mmhg - @downstream_mmhg }
 
 pub fn Circuit.step_seconds(self) -> F64 { 60.0 / @beats_per_minute / F64(@samples_per_beat) }
 
+fn Circuit.last_node(self) -> Int { first_section_node + @sections.size }
+
 pub fn Circuit.at_rest(self) -> State {
   State {
-    pressures: List.filled(@sections.size + 3, @reservoir_mmhg),
-    flows: List.filled(@sections.size + 2, 0.0),
-    passed_ml: List.filled(@sections.size + 2, 0.0),
+    pressures: List.filled(@last_node() + 1, @reservoir_mmhg),
+    flows: List.filled(@last_node(), 0.0),
+    passed_ml: List.filled(@last_node(), 0.0),
     inlet_opening: 0.0,
     valve_opening: 0.0,
   }
 }
 
-// The water that each chamber has gained since rest, at the end of a beat, starting with the
-// pump's. It's counted from the flows, since a large enough chamber fills without its pressure
-// changing by as much as a float can show.
+// The water that each node but the last has gained since rest, at the end of a beat. The reservoir
+// is held steady, so it gains none. A chamber's is counted from the flows, since a large enough one
+// fills without its pressure changing by as much as a float can show.
 pub fn Circuit.gained_ml(self, state: State) -> List<F64> {
   // No chamber is left out when two beats are compared.
-  claim result.size == @sections.size + 1
-  claim every i, water in result {
-    identical(water, state.passed_ml[i] - state.passed_ml[i + 1])
+  claim result.size == @sections.size + 2 and identical(result[0], 0.0)
+  claim every node in 1..result.size {
+    identical(result[node], state.passed_ml[node - 1] - state.passed_ml[node])
   }
 
-  List.filled_by(@sections.size + 1, i => state.passed_ml[i] - state.passed_ml[i + 1])
+  List.filled_by(@last_node(), node => {
+    if node == reservoir_node { 0.0 } else { state.passed_ml[node - 1] - state.passed_ml[node] }
+  })
 }
 
 // Runs from the start of one stroke to the start of the next.
@@ -129,33 +141,35 @@ fn Workspace.new(state: State) -> Workspace {
   }
 }
 
-fn Circuit.chamber(self, index: Int) -> Chamber {
-  if index == 1 { @pump } else { @sections[index - 2].chamber }
+fn Circuit.section(self, node: Int) -> read Section { @sections[node - first_section_node] }
+
+fn Circuit.chamber(self, node: Int) -> Chamber {
+  if node == pump_node { @pump } else { @section(node).chamber }
 }
 
-fn Circuit.flow_line(self, state: State, index: Int, step: FlowStep) -> FlowLine {
-  match index {
-    0 => @inlet.flow_line(@fluid, state.inlet_opening, step)
-    1 => @valve.flow_line(@fluid, state.valve_opening, step)
-    else => @sections[index - 2].tube.flow_line(@fluid, @sections[index - 2].resistance, step)
+fn Circuit.flow_line(self, state: State, passage: Int, step: FlowStep) -> FlowLine {
+  match passage {
+    circuits.inlet_passage => @inlet.flow_line(@fluid, state.inlet_opening, step)
+    circuits.valve_passage => @valve.flow_line(@fluid, state.valve_opening, step)
+    else => @section(passage).tube.flow_line(@fluid, @section(passage).resistance, step)
   }
 }
 
 fn Circuit.sample(self, state: State, piston_ml: F64) -> Sample {
   // It only gives up on more than a liter in one sample.
-  spec crossed = (state.flows[1] * @step_seconds() * 1e9).round()
+  spec crossed = (state.flows[valve_passage] * @step_seconds() * 1e9).round()
   claim if fails {
     crossed.to_int(-1_000_000_000_000, 1_000_000_000_000) is none
   }
 
-  picoliters = (state.flows[1] * @step_seconds() * picoliters_per_ml).round()
+  picoliters = (state.flows[valve_passage] * @step_seconds() * picoliters_per_ml).round()
   volume =
     picoliters.to_int(-max_sample_picoliters, max_sample_picoliters) else fail Breakdown.unsolvable
   Sample {
     piston_ml,
-    upstream_mmhg: state.pressures[1],
-    downstream_mmhg: state.pressures[2],
-    flow_ml_per_s: state.flows[1],
+    upstream_mmhg: state.pressures[pump_node],
+    downstream_mmhg: state.pressures[first_section_node],
+    flow_ml_per_s: state.flows[valve_passage],
     volume,
     opening: state.valve_opening,
   }
@@ -181,13 +195,13 @@ fn Circuit.step(self, edit state: State, edit workspace: Workspace, pushed_ml: F
   }
 
   seconds = @step_seconds()
-  state.inlet_opening = state.move_valve(@inlet, 0, state.inlet_opening, seconds)
-  state.valve_opening = state.move_valve(@valve, 1, state.valve_opening, seconds)
-  for i in 1..state.flows.size {
-    workspace.supplies[i] = @chamber(i).stored_ml(state.pressures[i])
+  state.inlet_opening = state.move_valve(@inlet, inlet_passage, state.inlet_opening, seconds)
+  state.valve_opening = state.move_valve(@valve, valve_passage, state.valve_opening, seconds)
+  for node in pump_node..state.flows.size {
+    workspace.supplies[node] = @chamber(node).stored_ml(state.pressures[node])
   }
 
-  workspace.supplies[1] += pushed_ml
+  workspace.supplies[pump_node] += pushed_ml
 
   var is_solved = false
   for _ in 0..max_newton_rounds {
@@ -205,10 +219,10 @@ fn Circuit.step(self, edit state: State, edit workspace: Workspace, pushed_ml: F
   for i, edit water in state.passed_ml { water += state.flows[i] * seconds }
 }
 
-// Moves the leaflets of the valve that carries `flows[index]`, and returns their new opening.
-fn State.move_valve(edit self, valve: Valve, index: Int, opening: F64, seconds: F64) -> F64 {
-  moved = valve.move_leaflets(opening, @pressures[index] - @pressures[index + 1], seconds)
-  @flows[index] = valve.carried_flow(@flows[index], opening, moved)
+// Moves the leaflets of the valve in this passage, and returns their new opening.
+fn State.move_valve(edit self, valve: Valve, passage: Int, opening: F64, seconds: F64) -> F64 {
+  moved = valve.move_leaflets(opening, @pressures[passage] - @pressures[passage + 1], seconds)
+  @flows[passage] = valve.carried_flow(@flows[passage], opening, moved)
   moved
 }
 
@@ -217,39 +231,39 @@ fn State.move_valve(edit self, valve: Valve, index: Int, opening: F64, seconds: 
 // Each chamber only touches its two neighbors. So a sweep down the loop writes each pressure as
 // `offset + ratio * next pressure`, and a sweep back up fills them in.
 fn Circuit.improve(self, state: State, edit workspace: Workspace, seconds: F64) -> Bool {
-  for i, before in state.flows {
-    workspace.lines[i] =
-      @flow_line(state, i, FlowStep { before, guess: workspace.flows[i], seconds })
+  for passage, before in state.flows {
+    workspace.lines[passage] =
+      @flow_line(state, passage, FlowStep { before, guess: workspace.flows[passage], seconds })
   }
 
-  workspace.offsets[0] = @reservoir_mmhg
-  for i in 1..state.flows.size {
-    chamber = @chamber(i)
-    guess = workspace.pressures[i]
-    inflow = workspace.lines[i - 1]
-    outflow = workspace.lines[i]
+  workspace.offsets[reservoir_node] = @reservoir_mmhg
+  for node in pump_node..state.flows.size {
+    chamber = @chamber(node)
+    guess = workspace.pressures[node]
+    inflow = workspace.lines[node - 1]
+    outflow = workspace.lines[node]
     compliance = chamber.compliance(guess)
-    surplus = workspace.supplies[i] - chamber.stored_ml(guess) + compliance * guess
-    net_flow = inflow.at(workspace.offsets[i - 1]) - outflow.at_no_drop
-    conductance = inflow.per_mmhg * (1.0 - workspace.ratios[i - 1]) + outflow.per_mmhg
+    surplus = workspace.supplies[node] - chamber.stored_ml(guess) + compliance * guess
+    net_flow = inflow.at(workspace.offsets[node - 1]) - outflow.at_no_drop
+    conductance = inflow.per_mmhg * (1.0 - workspace.ratios[node - 1]) + outflow.per_mmhg
     stiffness = 1.0 / (compliance + seconds * conductance)
-    workspace.offsets[i] = (surplus + seconds * net_flow) * stiffness
-    workspace.ratios[i] = seconds * outflow.per_mmhg * stiffness
+    workspace.offsets[node] = (surplus + seconds * net_flow) * stiffness
+    workspace.ratios[node] = seconds * outflow.per_mmhg * stiffness
   }
 
   var is_solved = true
-  for i in reverse 0..state.flows.size {
-    next = workspace.pressures[i + 1]
-    pressure = workspace.offsets[i] + workspace.ratios[i] * next
-    flow = workspace.lines[i].at(pressure - next)
+  for node in reverse 0..state.flows.size {
+    next = workspace.pressures[node + 1]
+    pressure = workspace.offsets[node] + workspace.ratios[node] * next
+    flow = workspace.lines[node].at(pressure - next)
     is_solved = is_solved
-      and is_close(pressure, workspace.pressures[i])
-      and is_close(flow, workspace.flows[i])
+      and is_close(pressure, workspace.pressures[node])
+      and is_close(flow, workspace.flows[node])
 
     // Boyle's law means nothing past a vacuum, so a guess stops short of one. If it stays this low,
     // the step fails as cavitation.
-    workspace.pressures[i] = max(pressure, (vapor_mmhg - atmosphere_mmhg) / 2.0)
-    workspace.flows[i] = flow
+    workspace.pressures[node] = max(pressure, (vapor_mmhg - atmosphere_mmhg) / 2.0)
+    workspace.flows[node] = flow
   }
 
   is_solved

@@ -27,9 +27,11 @@ fn Piece.section(self) -> Section {
   }
 }
 
-// The water in each chamber, going by its pressure.
+// The water in each node's chamber, going by its pressure.
 fn Circuit.stored_ml(self, state: State) -> List<F64> {
-  List.filled_by(@sections.size + 1, i => @chamber(i + 1).stored_ml(state.pressures[i + 1]))
+  List.filled_by(@last_node(), node => {
+    if node == reservoir_node { 0.0 } else { @chamber(node).stored_ml(state.pressures[node]) }
+  })
 }
 
 test "no water is made or lost" (first: Piece, second: Piece?, leak: Size3) {
@@ -41,8 +43,10 @@ test "no water is made or lost" (first: Piece, second: Piece?, leak: Size3) {
   for index in 0..400 {
     pushed_ml = if index % 200 < 100 { 0.5 } else { -0.5 }
     circuit.step(edit state, edit workspace, pushed_ml)
-    expected[0] += pushed_ml
-    for i, edit water in expected { water += (state.flows[i] - state.flows[i + 1]) * 0.005 }
+    expected[pump_node] += pushed_ml
+    for node in pump_node..expected.size {
+      expected[node] += (state.flows[node - 1] - state.flows[node]) * 0.005
+    }
   }
 
   for i, water in circuit.stored_ml(state) { expect water.is_near(expected[i], 1e-6) }
@@ -141,7 +145,7 @@ test "water boils below 47 mmHg absolute" {
   circuit.valve.leak_area_cm2 = 0.0
   var state = circuit.at_rest(), workspace = Workspace(state)
   circuit.step(edit state, edit workspace, 0.05 * (47.1 - 770.0))
-  expect (state.pressures[1] + 760.0).is_near(47.1, 1e-6)
+  expect (state.pressures[pump_node] + 760.0).is_near(47.1, 1e-6)
   expect circuit.step(edit state, edit workspace, 0.05 * -0.2) fails :cavitation
 }
 
@@ -242,18 +246,25 @@ test "a sudden pull on trapped air that stops short of boiling is solved" {
     edit workspace,
     circuit.pump.stored_ml(pressure) - circuit.pump.stored_ml(10.0),
   )
-  expect state.pressures[1].is_near(pressure, 1e-6)
+  expect state.pressures[pump_node].is_near(pressure, 1e-6)
 }
 
 type Pumping = forward | backward | nowhere
 
-// The pump's chamber is at 0, and the two sections' are at 1 and 2.
-fn circuit_with_chamber(chamber: Chamber, at: Int, pumping: Pumping) -> Circuit {
+const second_section_node = first_section_node + 1
+
+// It has two sections, and this chamber at one of its nodes.
+fn circuit_with_chamber(chamber: Chamber, node: Int, pumping: Pumping) -> Circuit {
   var circuit = Circuit { ..plain_circuit(), samples_per_beat: 200 }
   circuit.pump.air_ml = 100.0
   circuit.sections[0].chamber.air_ml = 100.0
   circuit.sections.push(circuit.sections[0])
-  if at == 0 { circuit.pump = chamber } else { circuit.sections[at - 1].chamber = chamber }
+  if node == pump_node {
+    circuit.pump = chamber
+  } else {
+    circuit.sections[node - first_section_node].chamber = chamber
+  }
+
   match pumping {
     :forward => {}
     :backward => {
@@ -297,7 +308,7 @@ test "a rig has settled only when no chamber is filling or draining, whatever it
     Chamber { air_ml: size, wall_ml_per_mmhg: 0.05 },
     Chamber { air_ml: 0.0, wall_ml_per_mmhg: size },
   )
-  circuit = circuit_with_chamber(chamber, each(0..3), each(Pumping.all))
+  circuit = circuit_with_chamber(chamber, each(pump_node..=second_section_node), each(Pumping.all))
   settled = settling.settle(circuit, 60) catch e {
     // Size alone is no reason to refuse a rig. By this beat, these ones' waveforms repeat.
     expect e is :still_changing(_) and not is_balanced(circuit, 60)
@@ -310,7 +321,10 @@ test "a rig has settled only when no chamber is filling or draining, whatever it
 test "those rigs do fill, drain and leave alone a vast chamber" {
   (pumping, gain_sign) = each((Pumping.forward, 1.0), (Pumping.backward, -1.0))
   vast = Chamber { air_ml: 1e20, wall_ml_per_mmhg: 0.05 }
-  meters = metered_ml(circuit_with_chamber(vast, 2, pumping), 20)
-  expect gain_sign * (meters[2] - meters[3]) > 1.0
-  expect metered_ml(circuit_with_chamber(vast, 2, :nowhere), 20)[2].is_near(0.0, 1e-6)
+  meters = metered_ml(circuit_with_chamber(vast, second_section_node, pumping), 20)
+  expect gain_sign * (meters[first_section_node] - meters[second_section_node]) > 1.0
+  expect metered_ml(
+    circuit_with_chamber(vast, second_section_node, :nowhere),
+    20,
+  )[first_section_node].is_near(0.0, 1e-6)
 }

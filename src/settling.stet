@@ -7,7 +7,8 @@ const agreeing_share_of_stroke = 1e-5
 
 pub type BeatCount = Int where it >= 2, "must be at least 2, so that two beats can be compared"
 
-// `gained_ml` is the water that each chamber has gained since rest, at the end of the beat.
+// `gained_ml` is the water that each of the circuit's nodes has gained since rest, by the beat's
+// end.
 pub data Beat { samples: List<Sample>, gained_ml: List<F64> }
 
 pub type SettledBeat {

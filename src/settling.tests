@@ -1,3 +1,4 @@
+import ./circuits { first_section_node, pump_node }
 import ./fixtures { plain_circuit }
 
 fn mean_pressure(samples: [Sample]) -> F64 {
@@ -68,8 +69,8 @@ test "beats agree up to each limit, in either direction, and no further" {
     0 => other.samples[0].upstream_mmhg += share * 0.01
     1 => other.samples[99].downstream_mmhg += share * 0.01
     2 => other.samples[50].flow_ml_per_s += share * 0.1
-    3 => other.gained_ml[0] += share * 80.0 / 100_000.0
-    else => other.gained_ml[1] += share * 80.0 / 100_000.0
+    3 => other.gained_ml[pump_node] += share * 80.0 / 100_000.0
+    else => other.gained_ml[first_section_node] += share * 80.0 / 100_000.0
   }
 
   expect beats_agree(beat, other, 80.0) == (share.abs() < 1.0)
