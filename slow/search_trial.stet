@@ -10,6 +10,7 @@ import io
 import random { Rng }
 import /src/readings
 import /src/rigs { Rig }
+import /src/rounding
 import /src/targets { Quantity }
 import /src/tuning
 
@@ -98,7 +99,7 @@ fn rig_file(number: Int) -> Text {
     found = readings.measure(settled)
     count = Size(rng.between(2, 5))
     wanted = rng.sample(Quantity.all, count).map(quantity => {
-      value = targets.figure(quantity.read(found))
+      value = rounding.figure(quantity.read(found))
       "  \{\"of\": \"{quantity.name}\", \"value\": {value}, \"tolerance\": {tolerance(quantity)}}"
     })
 

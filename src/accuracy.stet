@@ -1,7 +1,7 @@
 // Checks that the time step was short enough, by running the rig again with different ones.
 import ./circuits { Circuit, SamplesPerBeat, max_samples_per_beat }
 import ./readings { Readings, ml }
-import ./report { fixed }
+import ./rounding { fixed }
 import ./settling { BeatCount, SettledBeat }
 import ./targets { Quantity, Target, meets }
 

@@ -1,6 +1,8 @@
 import ./fixtures { aortic_file, plain_circuit, tuned_rig }
 import ./phases { Tallies, Tally }
+import ./report
 import ./rigs
+import ./rounding
 
 test "the example's time step is short enough once it's tuned, and only just too long before" {
   rig = rigs.parse(aortic_file())
@@ -153,8 +155,8 @@ fn tuned_example(samples_per_beat: SamplesPerBeat) -> SettledBeat {
 
 // A target that `inside` only just meets, at the edge that's toward `outside`.
 fn target_between(of: Quantity, inside: SettledBeat, outside: SettledBeat) -> Target {
-  edge = targets.figure(of.read(readings.measure(inside)))
-  is_top = edge < targets.figure(of.read(readings.measure(outside)))
+  edge = rounding.figure(of.read(readings.measure(inside)))
+  is_top = edge < rounding.figure(of.read(readings.measure(outside)))
   Target { of, value: if is_top { edge - 1 } else { edge + 1 }, tolerance: 1 }
 }
 

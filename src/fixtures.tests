@@ -1,6 +1,8 @@
 // Circuits and rig files that several modules' tests share.
 import ./circuits { Circuit, Section }
 import ./parts { Chamber, Fluid, Tube, Valve }
+import ./phases { Tallies, Tally }
+import ./readings { Ejection, Readings }
 import ./rigs { Rig }
 import ./stroke
 
@@ -23,6 +25,26 @@ pub fn plain_circuit() -> Circuit {
     ],
     samples_per_beat: 1000,
   }
+}
+
+// Each reading that isn't worked out from the volumes is exactly halfway between two hundredths,
+// and the lower of those is even.
+pub const tied_readings = Readings {
+  systolic_mmhg: 120.125,
+  diastolic_mmhg: 80.125,
+  mean_mmhg: 95.125,
+  output_l_per_min: 5.125,
+  tallies: Tallies {
+    forward: Tally { volume: 100_125_000_000 },
+    closing: Tally { volume: -4_125_000_000 },
+    leakage: Tally { volume: -2_125_000_000 },
+  },
+  ejection: Ejection {
+    mean_drop_mmhg: 15.125,
+    peak_drop_mmhg: 38.125,
+    rms_ml_per_s: 350.125,
+    orifice_cm2: 1.625,
+  },
 }
 
 const aortic_bytes: [u8] = embed "../examples/aortic.json"

@@ -2,6 +2,7 @@
 import cli
 import io
 import system
+import ./beat_csv
 import ./knobs { Position }
 import ./outcomes
 import ./report
@@ -101,7 +102,7 @@ fn run_single(rig: Rig, options: Options) -> u8 {
   // The CSV and the exit code come from one run of this rig.
   claim outcomes.run.calls.size <= 1
   claim before outcomes.run(given, as_set) { identical(given, rig) and as_set == options.as_set }
-  claim before report.samples_csv(beat) {
+  claim before beat_csv.text(beat) {
     any outcomes.run(_, _) returned outcome { identical(beat, outcome.settled) }
   }
 
@@ -118,7 +119,7 @@ fn run_single(rig: Rig, options: Options) -> u8 {
 
   if options.csv is some(file) {
     print_part(outcome.report)
-    save_csv(file.path(), report.samples_csv(outcome.settled))
+    save_csv(file.path(), beat_csv.text(outcome.settled))
   } else {
     io.with_stdout(add => add(outcome.report)) catch e { fail lost_report(e) }
   }
@@ -165,7 +166,7 @@ fn run_series(rig: Rig, options: Options) -> u8 {
 
   // The CSV is left alone if nothing settles, and has each beat under its own condition's name.
   claim before save_csv(_, _) { Series.run_next returned _ }
-  claim before report.add_csv_rows(_, name, beat) {
+  claim before beat_csv.add_rows(_, name, beat) {
     any Series.run_next(state) returned outcome {
       identical(beat, outcome.settled) and state.rows.last() is some(row) and name == row.name
     }
@@ -174,8 +175,8 @@ fn run_series(rig: Rig, options: Options) -> u8 {
   // With --summary or without, a CSV that's asked for gets every beat that settled.
   claim if succeeds and options.csv is not none {
     any summary.text(_, rows) returned _ {
-      report.add_csv_rows.calls.size == rows.count(row => row.findings is not none)
-        and (report.add_csv_rows never called or save_csv returned _)
+      beat_csv.add_rows.calls.size == rows.count(row => row.findings is not none)
+        and (beat_csv.add_rows never called or save_csv returned _)
     }
   }
 
@@ -200,12 +201,12 @@ fn run_series(rig: Rig, options: Options) -> u8 {
   }
 
   conditions = rig.conditions()
-  var progress = Series(rig, options.as_set), samples = report.start_csv(is_series: true)
+  var progress = Series(rig, options.as_set), samples = beat_csv.start(is_series: true)
   for index, condition in conditions {
     invariant progress.rows.size == index and identical(progress.rig, rig)
     invariant if options.summary { print_part.calls.size == 0 }
     invariant if options.csv is not none {
-      report.add_csv_rows.calls.size == progress.rows.count(row => row.findings is not none)
+      beat_csv.add_rows.calls.size == progress.rows.count(row => row.findings is not none)
     }
 
     invariant every row in progress.rows {
@@ -237,7 +238,7 @@ fn run_series(rig: Rig, options: Options) -> u8 {
     }
 
     if options.csv is not none {
-      report.add_csv_rows(edit samples, condition.name, outcome.settled)
+      beat_csv.add_rows(edit samples, condition.name, outcome.settled)
     }
   }
 

@@ -1,5 +1,5 @@
-import ./fixtures { plain_circuit }
 import ./circuits { Circuit }
+import ./fixtures { plain_circuit }
 import ./phases { Tally }
 
 fn readings_of(circuit: Circuit) -> Readings { measure(settling.settle(circuit, 200)) }

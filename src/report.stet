@@ -1,11 +1,11 @@
-// The text that the command prints.
-import csv
+// The sections of one run's report.
 import unicode
 import ./knobs { position_text }
 import ./phases { Tally }
 import ./plot { Trace }
 import ./readings { Readings, ml }
 import ./rigs { Rig }
+import ./rounding { fixed }
 import ./settling { SettledBeat }
 import ./targets { Verdict }
 import ./tuning { Coverage }
@@ -153,46 +153,6 @@ pub fn waveforms(settled: SettledBeat) -> Text {
   "{pressures}\n{flows}"
 }
 
-// Every sample of the beat, as CSV.
-pub fn samples_csv(settled: SettledBeat) -> Text {
-  var writer = start_csv(is_series: false)
-  add_csv_rows(edit writer, none, settled)
-  writer.take_text()
-}
-
-// A CSV with just its header.
-pub fn start_csv(is_series: Bool) -> csv.Writer {
-  var header: List<Text> = [
-    "time_ms", "piston_ml", "upstream_mmhg", "downstream_mmhg", "drop_mmhg", "flow_ml_per_s",
-    "opening", "phase",
-  ]
-  if is_series { header.insert(0, "condition") }
-  var writer = csv.Writer.for_programs(',', :lf)
-  writer.write_row(header)
-  writer
-}
-
-// In a series, each row starts with the name of its condition.
-pub fn add_csv_rows(edit writer: csv.Writer, condition: Str?, settled: SettledBeat) {
-  step_ms = settled.circuit.step_seconds() * 1000.0
-  sample_phases = phases.classify(settled.beat.samples)
-  for index, sample in settled.beat.samples {
-    values = [
-      F64(index + 1) * step_ms,
-      sample.piston_ml,
-      sample.upstream_mmhg,
-      sample.downstream_mmhg,
-      sample.drop_mmhg(),
-      sample.flow_ml_per_s,
-      sample.opening,
-    ]
-    if condition is some(name) { writer.write_cell(name) }
-    for value in values { writer.write_cell(fixed(value, 6)) }
-    writer.write_cell(sample_phases[index].name)
-    writer.end_row()
-  }
-}
-
 // Closing and leakage volumes are quoted as positive numbers, so their `direction` is -1.
 fn volume_row(name: Str, tally: Tally, direction: F64, step_ms: F64) -> List<Text> {
   [
@@ -208,9 +168,4 @@ pub fn section(title: Str, body: Str) -> Text {
 }
 
 // This rounds as a verdict does, so that the two always show the same number.
-pub fn figure(reading: F64) -> Text { targets.figure(reading).text() }
-
-// Adding 0 turns a rounded -0 into 0.
-pub fn fixed(value: F64, places: Int) -> Text { (value.round_to(places) + 0.0).to_fixed(places) }
-
-expect fixed(-0.001, 2) == "0.00"
+pub fn figure(reading: F64) -> Text { rounding.figure(reading).text() }

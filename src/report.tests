@@ -1,8 +1,8 @@
-import ./fixtures { aortic_file, plain_circuit }
+import ./circuits
+import ./fixtures { aortic_file, plain_circuit, tied_readings }
 import ./phases { Tallies }
 import ./readings { Ejection }
 import ./targets { Target }
-import ./circuits
 
 // It has 1,000 samples, of 1 ms each.
 fn plain_beat() -> SettledBeat { settling.settle(plain_circuit(), 100) }
@@ -62,6 +62,21 @@ test "each phase is printed with its own volume, time and samples" {
     """
 }
 
+test "a tie goes to the even digit in a pressure, a volume or the output, and otherwise up" {
+  printed = measurements(plain_beat(), tied_readings) + volumes(plain_beat(), tied_readings)
+  first_numbers =
+    printed.lines().filter_map(line => line.words().first_where(word => word.has('.')))
+  expect first_numbers.join(" ")
+    == "120.12 80.12 95.12 5.12 15.12 38.12 350.13 1.63 6.24 100.12 4.12 2.12 93.88"
+
+  tallies = Tallies {
+    forward: Tally { volume: 800_000_000_000 },
+    closing: Tally { volume: -1_000_000_000 },
+  }
+
+  expect measurements(plain_beat(), Readings { ..tied_readings, tallies }).ends_with(" 0.13  %\n")
+}
+
 test "each target is printed with its own reading and verdict" {
   wanted = [
     Target { of: :systolic_mmhg, value: 120, tolerance: 2 },
@@ -119,26 +134,4 @@ test "each chart draws the waveforms that its title names, over the beat's phase
   expect pressures.starts_with("Pressure in mmHg (. upstream of the valve, # downstream)")
   expect has_lines(pressures, plot.chart([upstream, downstream], 20) + footer)
   expect has_lines(flows, plot.chart([flow], 16) + footer)
-}
-
-test "each column of the CSV holds what its heading says" {
-  settled = plain_beat()
-  file = samples_csv(settled)
-  lines = file.lines()
-  expect lines.size == 1001
-  expect lines[0]
-    == "time_ms,piston_ml,upstream_mmhg,downstream_mmhg,drop_mmhg,flow_ml_per_s,opening,phase"
-  for index, sample in settled.beat.samples {
-    cells = lines[index + 1].split(',').filter_map(cell => cell.to_float())
-    expected = [
-      F64(index + 1),
-      sample.piston_ml,
-      sample.upstream_mmhg,
-      sample.downstream_mmhg,
-      sample.upstream_mmhg - sample.downstream_mmhg,
-      sample.flow_ml_per_s,
-      sample.opening,
-    ]
-    for column, value in expected { expect cells[column].is_near(value, 1e-6) }
-  }
 }

@@ -3,7 +3,8 @@ import unicode
 import ./knobs { Knob, position_text }
 import ./outcomes { Findings }
 import ./readings { ml }
-import ./report { figure, fixed }
+import ./report { figure }
+import ./rounding { fixed }
 import ./targets
 
 // `findings` is none if the condition didn't settle.

@@ -1,9 +1,7 @@
 // The wanted conditions, and whether a beat meets them.
 import json { Json }
 import ./readings { Readings }
-
-// Targets are judged on readings as they're printed, so a verdict never contradicts its own line.
-pub type Figure = Decimal(2)
+import ./rounding { Figure, figure }
 
 type Wanted = Figure where -1_000_000_000 <= it <= 1_000_000_000
 type Tolerance = Wanted where it > 0, "must be above 0"
@@ -57,17 +55,12 @@ pub fn Quantity.read(self, found: Readings) -> F64 {
   }
 }
 
-pub fn figure(reading: F64) -> Figure {
-  claim Figure.from_float(reading, :half_even) == result
-
-  Figure.from_float(reading, :half_even) else panic("a sample's pressure and volume are bounded")
-}
-
 // How far a reading is above the target, counted in tolerances.
 pub fn Target.error(self, found: Readings) -> F64 {
   (@of.read(found) - F64(@value)) / F64(@tolerance)
 }
 
+// It goes by the reading as it's printed, so a verdict never contradicts its own line.
 pub fn Target.judge(self, found: Readings) -> Verdict {
   claim result.is_met == meets(self, found)
 

@@ -1,4 +1,5 @@
 import ./fixtures { Change, aortic_file, set_max_beats, set_samples }
+import ./rounding
 
 fn quick_rig(changes: [Change] = []) -> Rig {
   rigs.parse(aortic_file(changes + [set_samples(300)]))
@@ -115,11 +116,11 @@ test "balancing meets a target that the least sum of squares leaves just outside
   // These are all met as the rig is set, but two of them pull the resistance up against the third.
   rig = quick_rig([
     fine,
-    (`"value": 120,`, "\"value\": {targets.figure(found.systolic_mmhg + 1.7)},"),
-    (`"value": 80,`, "\"value\": {targets.figure(found.diastolic_mmhg + 1.7)},"),
+    (`"value": 120,`, "\"value\": {rounding.figure(found.systolic_mmhg + 1.7)},"),
+    (`"value": 80,`, "\"value\": {rounding.figure(found.diastolic_mmhg + 1.7)},"),
     (
       `"output_l_per_min", "value": 5, "tolerance": 0.1`,
-      "\"mean_mmhg\", \"value\": {targets.figure(found.mean_mmhg - 1.7)}, \"tolerance\": 2",
+      "\"mean_mmhg\", \"value\": {rounding.figure(found.mean_mmhg - 1.7)}, \"tolerance\": 2",
     ),
   ])
   weights = [1.0, 1.0, 1.0]
@@ -138,9 +139,9 @@ test "targets that were read off some real setting are met" {
     quick_rig().with_setting([rng.below(201), rng.below(29), rng.below(101)]).settle()
   )
   rig = quick_rig([
-    (`"value": 120,`, "\"value\": {targets.figure(found.systolic_mmhg)},"),
-    (`"value": 80,`, "\"value\": {targets.figure(found.diastolic_mmhg)},"),
-    (`"value": 5,`, "\"value\": {targets.figure(found.output_l_per_min)},"),
+    (`"value": 120,`, "\"value\": {rounding.figure(found.systolic_mmhg)},"),
+    (`"value": 80,`, "\"value\": {rounding.figure(found.diastolic_mmhg)},"),
+    (`"value": 5,`, "\"value\": {rounding.figure(found.output_l_per_min)},"),
     (`"tolerance": 2`, `"tolerance": 0.3`),
   ])
   expect misses(tune(rig).rig).is_empty()
