@@ -1,5 +1,11 @@
 # Notes
 
+## Open question
+- Should every number round a tie the same way? In a report, a pressure, a volume or the cardiac
+  output that's exactly halfway goes to the even digit, and any other number goes away from 0. The
+  summary's mean drop and all of a time step warning's numbers go away from 0 too. So a mean drop of
+  exactly 15.125 is 15.12 in its report and 15.13 in the summary.
+
 ## Rules that must always hold
 1. My measurements come from one whole beat, and only after the rig has settled. I get no numbers if
    it doesn't settle, or while a chamber of any size is still filling or draining.

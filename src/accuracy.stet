@@ -1,6 +1,6 @@
 // Checks that the time step was short enough, by running the rig again with different ones.
 import ./circuits { Circuit, SamplesPerBeat, max_samples_per_beat }
-import ./readings { Readings, ml }
+import ./readings { Reading, Readings }
 import ./rounding { fixed }
 import ./settling { BeatCount, SettledBeat }
 import ./targets { Quantity, Target, meets }
@@ -54,7 +54,12 @@ spec fn names_changes_at(
     every target in wanted {
       meets(target, found) == meets(target, found_again)
         or lines.has(
-          moved_line(other, target.of.label, target.of.read(found_again), target.of.read(found))
+          moved_line(
+            other,
+            target.of.reading.label,
+            target.of.read(found_again),
+            target.of.read(found),
+          )
         )
     }
   } else {
@@ -115,11 +120,16 @@ fn differences(
     invariant every target in overturned {
       Int(target.of) >= i
         or lines.has(
-          moved_line(other, target.of.label, target.of.read(found_again), target.of.read(found))
+          moved_line(
+            other,
+            target.of.reading.label,
+            target.of.read(found_again),
+            target.of.read(found),
+          )
         )
     }
 
-    is_overturned = overturned.any(target => target.of.label == label)
+    is_overturned = overturned.any(target => target.of.reading.label == label)
     if is_overturned or (not only_verdicts and has_moved(value, theirs[i].1)) {
       lines.push(moved_line(other, label, theirs[i].1, value))
     }
@@ -144,18 +154,9 @@ fn has_moved(reading: F64, other: F64) -> Bool {
 fn checked_readings(found: Readings) -> List<(Text, F64)> {
   claim every quantity: Quantity {
     result.get(Int(quantity)) is some((label, value))
-      and label == quantity.label
+      and label == quantity.reading.label
       and identical(value, quantity.read(found))
   }
 
-  var checked = Quantity.all.map(quantity => (Text(quantity.label), quantity.read(found)))
-  checked.push(("closing volume", -ml(found.tallies.closing.volume)))
-  checked.push(("leakage volume", -ml(found.tallies.leakage.volume)))
-  checked.push(("net forward volume", ml(found.tallies.net_volume())))
-  checked.push(("mean pressure drop", found.ejection?.mean_drop_mmhg else 0.0))
-  checked.push(("peak pressure drop", found.ejection?.peak_drop_mmhg else 0.0))
-  checked.push(("RMS forward flow", found.ejection?.rms_ml_per_s else 0.0))
-  checked.push(("effective orifice area", found.ejection?.orifice_cm2 else 0.0))
-  checked.push(("regurgitant fraction", readings.regurgitant_percent(found.tallies) else 0.0))
-  checked
+  Reading.all.map(reading => (Text(reading.label), reading.value(found) else 0.0))
 }

@@ -192,7 +192,9 @@ test "the quick check's lines are followed by one for each changed verdict, and 
       },
     )
     (theirs, ours) = (fixed(of.read(found_again), 2), fixed(of.read(found), 2))
-    expected.push("With {8 * used} samples per beat, the {of.label} is {theirs} and not {ours}.")
+    expected.push(
+      "With {8 * used} samples per beat, the {of.reading.label} is {theirs} and not {ours}."
+    )
   }
 
   expect doubts(settled, 100, wanted) == expected
@@ -219,7 +221,7 @@ test "each reading whose verdict changes either way gets one line, in its usual 
   })
 
   lines = differences(settled, 4000, 100, wanted)
-  for i, quantity in Quantity.all { expect lines[i].contains("the {quantity.label} is") }
+  for i, quantity in Quantity.all { expect lines[i].contains("the {quantity.reading.label} is") }
 
   // At 100 samples, some of those also move by over 2%.
   others = differences(settled, 4000, 100, []).filter(line => not lines[..5].has(line))

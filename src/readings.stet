@@ -1,6 +1,7 @@
-// What's measured on a settled beat.
+// What's measured on a settled beat, and how each number is named and printed.
 import ./circuits { Sample, picoliters_per_ml }
 import ./phases { Tallies }
+import ./rounding { figure, fixed }
 import ./settling { SettledBeat }
 
 // Pressures are taken just downstream of the valve.
@@ -16,6 +17,52 @@ pub data Readings {
 // These cover the forward flow that has a positive pressure drop. Late in the stroke the water
 // coasts against a negative one, which would make the valve look better than it is.
 pub data Ejection { mean_drop_mmhg: F64, peak_drop_mmhg: F64, rms_ml_per_s: F64, orifice_cm2: F64 }
+
+// One of the numbers that a report gives, in the order that a time step warning lists them.
+//
+// The pressures, the volumes and the cardiac output are printed as Figures, so that each shows just
+// what a target on it would be judged by. The rest are printed by `fixed`.
+pub table Reading     | label: Str               | unit: Str | is_figure: Bool {
+  systolic_mmhg       | "systolic pressure"      | "mmHg"    | true
+  diastolic_mmhg      | "diastolic pressure"     | "mmHg"    | true
+  mean_mmhg           | "mean pressure"          | "mmHg"    | true
+  output_l_per_min    | "cardiac output"         | "L/min"   | true
+  forward_ml          | "forward volume"         | "mL"      | true
+  closing_ml          | "closing volume"         | "mL"      | true
+  leakage_ml          | "leakage volume"         | "mL"      | true
+  net_forward_ml      | "net forward volume"     | "mL"      | true
+  mean_drop_mmhg      | "mean pressure drop"     | "mmHg"    | true
+  peak_drop_mmhg      | "peak pressure drop"     | "mmHg"    | true
+  rms_ml_per_s        | "RMS forward flow"       | "mL/s"    | false
+  orifice_cm2         | "effective orifice area" | "cm2"     | false
+  regurgitant_percent | "regurgitant fraction"   | "%"       | false
+}
+
+// Returns none if the beat doesn't have this reading. Closing and leakage flow backward, and are
+// quoted as positive volumes.
+pub fn Reading.value(self, found: Readings) -> F64? {
+  match self {
+    :systolic_mmhg => found.systolic_mmhg
+    :diastolic_mmhg => found.diastolic_mmhg
+    :mean_mmhg => found.mean_mmhg
+    :output_l_per_min => found.output_l_per_min
+    :forward_ml => ml(found.tallies.forward.volume)
+    :closing_ml => -ml(found.tallies.closing.volume)
+    :leakage_ml => -ml(found.tallies.leakage.volume)
+    :net_forward_ml => ml(found.tallies.net_volume())
+    :mean_drop_mmhg => found.ejection?.mean_drop_mmhg
+    :peak_drop_mmhg => found.ejection?.peak_drop_mmhg
+    :rms_ml_per_s => found.ejection?.rms_ml_per_s
+    :orifice_cm2 => found.ejection?.orifice_cm2
+    :regurgitant_percent => regurgitant_percent(found.tallies)
+  }
+}
+
+// The value as a report prints it, to two places.
+pub fn Reading.printed(self, found: Readings) -> Text? {
+  value = try @value(found)
+  if @is_figure { figure(value).text() } else { fixed(value, 2) }
+}
 
 // The claims use these and none of the code's helpers, so that a slip in a helper shows.
 spec fn is_highest(found: F64, values: [F64]) -> Bool {
@@ -70,10 +117,10 @@ pub fn measure(settled: SettledBeat) -> Readings {
   }
 }
 
-pub fn ml(picoliters: Int) -> F64 { F64(picoliters) / picoliters_per_ml }
+fn ml(picoliters: Int) -> F64 { F64(picoliters) / picoliters_per_ml }
 
 // The share of the forward volume that flows back, or none if there's no forward volume.
-pub fn regurgitant_percent(tallies: Tallies) -> F64? {
+fn regurgitant_percent(tallies: Tallies) -> F64? {
   // What flows back is all of the forward volume that's missing from the net one.
   spec forward = tallies.forward.volume
   spec net = forward + tallies.closing.volume + tallies.leakage.volume

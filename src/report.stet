@@ -1,9 +1,9 @@
 // The sections of one run's report.
 import unicode
 import ./knobs { position_text }
-import ./phases { Tally }
+import ./phases
 import ./plot { Trace }
-import ./readings { Readings, ml }
+import ./readings { Reading, Readings }
 import ./rigs { Rig }
 import ./rounding { fixed }
 import ./settling { SettledBeat }
@@ -52,11 +52,11 @@ pub fn verdicts(all: [Verdict], coverage: Coverage?) -> Text {
     }
 
     rows.push([
-      target.of.label,
+      target.of.reading.label,
       "{target.value}",
       "{target.tolerance}",
       "{verdict.got}",
-      target.of.unit,
+      target.of.reading.unit,
       outcome,
     ])
   }
@@ -83,24 +83,27 @@ pub fn step_warning(doubts: [Text]) -> Text {
   section("WARNING: the time step may be too long, so raise samples_per_beat", doubts.join("\n"))
 }
 
-pub fn measurements(settled: SettledBeat, found: Readings) -> Text {
-  var rows: List<List<Text>> = [
-    ["systolic pressure", figure(found.systolic_mmhg), "mmHg"],
-    ["diastolic pressure", figure(found.diastolic_mmhg), "mmHg"],
-    ["mean pressure", figure(found.mean_mmhg), "mmHg"],
-    ["cardiac output", figure(found.output_l_per_min), "L/min"],
-  ]
-  if found.ejection is some(ejection) {
-    rows.push(["mean pressure drop", figure(ejection.mean_drop_mmhg), "mmHg"])
-    rows.push(["peak pressure drop", figure(ejection.peak_drop_mmhg), "mmHg"])
-    rows.push(["RMS forward flow", fixed(ejection.rms_ml_per_s, 2), "mL/s"])
-    rows.push(["effective orifice area", fixed(ejection.orifice_cm2, 2), "cm2"])
-  } else {
-    rows.push(["pressure drop", "none", "(no water was pushed through the valve)"])
-  }
+const measured: List<Reading> = [
+  :systolic_mmhg,
+  :diastolic_mmhg,
+  :mean_mmhg,
+  :output_l_per_min,
+  :mean_drop_mmhg,
+  :peak_drop_mmhg,
+  :rms_ml_per_s,
+  :orifice_cm2,
+  :regurgitant_percent,
+]
 
-  if readings.regurgitant_percent(found.tallies) is some(percent) {
-    rows.push(["regurgitant fraction", fixed(percent, 2), "%"])
+pub fn measurements(settled: SettledBeat, found: Readings) -> Text {
+  var rows = List<List<Text>>()
+  for reading in measured {
+    if reading.printed(found) is some(value) {
+      rows.push([reading.label, value, reading.unit])
+    } else if reading is :mean_drop_mmhg {
+      // This row also stands for the peak drop, the RMS flow and the orifice area.
+      rows.push(["pressure drop", "none", "(no water was pushed through the valve)"])
+    }
   }
 
   title = "Measurements (beat {settled.number}, which agrees with the one before)"
@@ -118,20 +121,30 @@ pub fn volumes(settled: SettledBeat, found: Readings) -> Text {
 
   step_ms = settled.circuit.step_seconds() * 1000.0
   tallies = found.tallies
-  net = Tally { samples: settled.beat.samples.size, volume: tallies.net_volume() }
-  var leakage = volume_row("leakage", tallies.leakage, -1.0, step_ms)
+  var leakage = volume_row("leakage", :leakage_ml, found, tallies.leakage.samples, step_ms)
   if phases.never_seats(settled.beat.samples) {
     leakage.push("NOT MEASURED: the valve never seats")
   }
 
   rows: List<List<Text>> = [
     ["phase", "mL", "ms", "samples"],
-    volume_row("forward", tallies.forward, 1.0, step_ms),
-    volume_row("closing", tallies.closing, -1.0, step_ms),
+    volume_row("forward", :forward_ml, found, tallies.forward.samples, step_ms),
+    volume_row("closing", :closing_ml, found, tallies.closing.samples, step_ms),
     leakage,
-    volume_row("net forward", net, 1.0, step_ms),
+    volume_row("net forward", :net_forward_ml, found, settled.beat.samples.size, step_ms),
   ]
   section("Volumes per beat", unicode.format_table(rows, [:left, :right, :right, :right]))
+}
+
+fn volume_row(
+  phase: Str,
+  volume: Reading,
+  found: Readings,
+  samples: Int,
+  step_ms: F64,
+) -> List<Text> {
+  ml = volume.printed(found) else panic("every beat has its volumes")
+  [phase, ml, fixed(F64(samples) * step_ms, 1), "{samples}"]
 }
 
 pub fn waveforms(settled: SettledBeat) -> Text {
@@ -153,19 +166,6 @@ pub fn waveforms(settled: SettledBeat) -> Text {
   "{pressures}\n{flows}"
 }
 
-// Closing and leakage volumes are quoted as positive numbers, so their `direction` is -1.
-fn volume_row(name: Str, tally: Tally, direction: F64, step_ms: F64) -> List<Text> {
-  [
-    name,
-    figure(direction * ml(tally.volume)),
-    fixed(F64(tally.samples) * step_ms, 1),
-    "{tally.samples}",
-  ]
-}
-
 pub fn section(title: Str, body: Str) -> Text {
   "{title}\n" + body.lines().map(line => "  {line.trim_end()}\n").join("")
 }
-
-// This rounds as a verdict does, so that the two always show the same number.
-pub fn figure(reading: F64) -> Text { rounding.figure(reading).text() }

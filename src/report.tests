@@ -1,6 +1,6 @@
 import ./circuits
 import ./fixtures { aortic_file, plain_circuit, tied_readings }
-import ./phases { Tallies }
+import ./phases { Tallies, Tally }
 import ./readings { Ejection }
 import ./targets { Target }
 

@@ -2,16 +2,25 @@
 import unicode
 import ./knobs { Knob, position_text }
 import ./outcomes { Findings }
-import ./readings { ml }
-import ./report { figure }
+import ./readings { Reading }
+import ./report
 import ./rounding { fixed }
 import ./targets
 
 // `findings` is none if the condition didn't settle.
 pub data Row { name: Text, findings: Findings? }
 
-const reading_headings: List<Text> = [
-  "L/min", "mean drop", "area cm2", "forward mL", "closing mL", "leakage mL", "regurg %",
+data Column { heading: Text, reading: Reading }
+
+// These follow the knobs' columns.
+const columns: List<Column> = [
+  Column { heading: "L/min", reading: :output_l_per_min },
+  Column { heading: "mean drop", reading: :mean_drop_mmhg },
+  Column { heading: "area cm2", reading: :orifice_cm2 },
+  Column { heading: "forward mL", reading: :forward_ml },
+  Column { heading: "closing mL", reading: :closing_ml },
+  Column { heading: "leakage mL", reading: :leakage_ml },
+  Column { heading: "regurg %", reading: :regurgitant_percent },
 ]
 
 // What a row must not hide. Its leakage is the third cell from the end, and its result is the last.
@@ -36,7 +45,7 @@ pub fn text(panel: [Knob], rows: [Row]) -> Text {
     lines.size == rows.size + 1 and every i, row in rows { is_honest(lines[i + 1], row) }
   }
 
-  headings = panel.map(knob => knob.dial.name) + reading_headings
+  headings = panel.map(knob => knob.dial.name) + columns.map(column => column.heading)
   var lines: List<List<Text>> = [line("condition", headings, "result")]
   for row in rows { lines.push(row.cells(headings.size)) }
   alignments = [unicode.Align.left] + List.filled(headings.size, unicode.Align.right)
@@ -45,7 +54,7 @@ pub fn text(panel: [Knob], rows: [Row]) -> Text {
 
 // `width` is the number of columns between the name and the result.
 fn Row.cells(self, width: Size) -> List<Text> {
-  require width >= reading_headings.size
+  require width >= columns.size
 
   claim is_honest(result, self)
 
@@ -59,19 +68,17 @@ fn line(first: Str, middle: [Text], last: Str) -> List<Text> {
 }
 
 fn reading_cells(findings: Findings) -> List<Text> {
-  found = findings.readings
-  [
-    figure(found.output_l_per_min),
-    fixed_or_none(found.ejection?.mean_drop_mmhg),
-    fixed_or_none(found.ejection?.orifice_cm2),
-    figure(ml(found.tallies.forward.volume)),
-    figure(-ml(found.tallies.closing.volume)),
-    if findings.never_seats { "NOT MEASURED" } else { figure(-ml(found.tallies.leakage.volume)) },
-    fixed_or_none(readings.regurgitant_percent(found.tallies)),
-  ]
+  columns.map(column => reading_cell(column.reading, findings) else "none")
 }
 
-fn fixed_or_none(reading: F64?) -> Text { fixed(reading else return "none", 2) }
+fn reading_cell(reading: Reading, findings: Findings) -> Text? {
+  match reading {
+    :leakage_ml if findings.never_seats => "NOT MEASURED"
+    // This one cell rounds a tie up, where its report doesn't. See the question in NOTES.md.
+    :mean_drop_mmhg => fixed(try reading.value(findings.readings), 2)
+    else => reading.printed(findings.readings)
+  }
+}
 
 fn result_cell(findings: Findings) -> Text {
   claim admits_trouble(result, findings)

@@ -1,17 +1,18 @@
 // The wanted conditions, and whether a beat meets them.
 import json { Json }
-import ./readings { Readings }
+import ./readings { Reading, Readings }
 import ./rounding { Figure, figure }
 
 type Wanted = Figure where -1_000_000_000 <= it <= 1_000_000_000
 type Tolerance = Wanted where it > 0, "must be above 0"
 
-pub table Quantity | label: Str           | unit: Str {
-  systolic_mmhg    | "systolic pressure"  | "mmHg"
-  diastolic_mmhg   | "diastolic pressure" | "mmHg"
-  mean_mmhg        | "mean pressure"      | "mmHg"
-  output_l_per_min | "cardiac output"     | "L/min"
-  forward_ml       | "forward volume"     | "mL"
+// The readings that a target may be about, by their names in the rig file.
+pub table Quantity | reading: Reading {
+  systolic_mmhg    | :systolic_mmhg
+  diastolic_mmhg   | :diastolic_mmhg
+  mean_mmhg        | :mean_mmhg
+  output_l_per_min | :output_l_per_min
+  forward_ml       | :forward_ml
 }
 
 pub data Target { of: Quantity, value: Wanted, tolerance: Tolerance }
@@ -46,13 +47,7 @@ pub spec fn meets(target: Target, found: Readings) -> Bool {
 pub fn Quantity.read(self, found: Readings) -> F64 {
   claim is_reading_of(result, self, found)
 
-  match self {
-    :systolic_mmhg => found.systolic_mmhg
-    :diastolic_mmhg => found.diastolic_mmhg
-    :mean_mmhg => found.mean_mmhg
-    :output_l_per_min => found.output_l_per_min
-    :forward_ml => readings.ml(found.tallies.forward.volume)
-  }
+  @reading.value(found) else panic("every beat has the readings that a target may be about")
 }
 
 // How far a reading is above the target, counted in tolerances.

@@ -8,7 +8,9 @@ fn quick_rig(changes: [Change] = []) -> Rig {
 // The labels of the targets that the rig misses as it's set.
 fn misses(rig: Rig) -> List<Text> {
   verdicts = targets.judge(rig.targets(), readings.measure(rig.settle()))
-  verdicts.filter(verdict => not verdict.is_met).map(verdict => Text(verdict.target.of.label))
+  verdicts
+    .filter(verdict => not verdict.is_met)
+    .map(verdict => Text(verdict.target.of.reading.label))
 }
 
 test "the example is tuned from every corner of its dials" {
