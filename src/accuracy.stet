@@ -3,84 +3,64 @@ import ./circuits { Circuit, SamplesPerBeat, max_samples_per_beat }
 import ./readings { Reading, Readings }
 import ./rounding { fixed }
 import ./settling { BeatCount, SettledBeat }
-import ./targets { Quantity, Target, meets }
+import ./targets { Target, meets }
 
 const allowed_share = 0.02
 const allowed_difference = 0.05  // in the reading's own unit, for readings near 0
 const fine_factor = 8
 
-// Whether each target has the same verdict with eight times the samples, up to 1,000,000.
-pub spec fn keeps_verdicts(settled: SettledBeat, max_beats: BeatCount, wanted: [Target]) -> Bool {
-  fine = min(8 * settled.circuit.samples_per_beat, 1_000_000)
-  fine == settled.circuit.samples_per_beat or has_same_verdicts(settled, fine, max_beats, wanted)
+// The rig run again with another number of samples, beside the readings that were reported.
+data Rerun {
+  samples_per_beat: SamplesPerBeat,
+  reported: Readings,
+  found: Readings?,  // none if it didn't settle
 }
 
-spec fn has_same_verdicts(
-  settled: SettledBeat,
-  other: SamplesPerBeat,
-  max_beats: BeatCount,
-  wanted: [Target],
-) -> Bool {
-  settling.settle(Circuit { ..settled.circuit, samples_per_beat: other }, max_beats) returns again
-    and every target in wanted {
-      meets(target, readings.measure(settled)) == meets(target, readings.measure(again))
-    }
-}
-
-// Whether the lines name each reading whose verdict changes with eight times the samples, up to
-// 1,000,000, or else say that the rig doesn't settle with that many.
-pub spec fn names_changed_verdicts(
+// Whether a warning with these lines hides nothing about the verdicts at eight times the samples,
+// up to 1,000,000. With no lines, that means that the rig settles there, to the same verdicts.
+pub spec fn is_honest_warning(
   lines: [Text],
   settled: SettledBeat,
   max_beats: BeatCount,
   wanted: [Target],
 ) -> Bool {
   fine = min(8 * settled.circuit.samples_per_beat, 1_000_000)
-  fine == settled.circuit.samples_per_beat
-    or wanted.size == 0
-    or names_changes_at(lines, settled, fine, max_beats, wanted)
-}
-
-spec fn names_changes_at(
-  lines: [Text],
-  settled: SettledBeat,
-  other: SamplesPerBeat,
-  max_beats: BeatCount,
-  wanted: [Target],
-) -> Bool {
-  rerun = Circuit { ..settled.circuit, samples_per_beat: other }
-  if settling.settle(rerun, max_beats) returns again {
-    (found, found_again) = (readings.measure(settled), readings.measure(again))
+  if fine == settled.circuit.samples_per_beat { return true }
+  finer_circuit = Circuit { ..settled.circuit, samples_per_beat: fine }
+  if settling.settle(finer_circuit, max_beats) returns again {
+    (reported, found) = (readings.measure(settled), readings.measure(again))
     every target in wanted {
-      meets(target, found) == meets(target, found_again)
+      meets(target, reported) == meets(target, found)
         or lines.has(
-          moved_line(
-            other,
-            target.of.reading.label,
-            target.of.read(found_again),
-            target.of.read(found),
-          )
+          moved_line(fine, target.of.reading, target.of.read(found), target.of.read(reported))
         )
     }
   } else {
-    lines.has(unsettled_line(other))
+    // It needn't say so if there's no verdict to check, and it has warned of something else.
+    lines.has(unsettled_line(fine)) or (wanted.size == 0 and lines.size > 0)
   }
 }
 
-// Returns a line for each reading that depends on the time step, from the first other step that
-// moves any. If that's the quick check, a line follows for each verdict that the fine one changes.
+// Returns the lines of the time step warning, which are empty if there's no need for one.
+//
+// The quick check names the readings that move, and is too rough to question a verdict. The fine
+// one names those whose verdicts change, and also those that move if the quick check found nothing.
 pub fn doubts(settled: SettledBeat, max_beats: BeatCount, wanted: [Target]) -> List<Text> {
-  claim if result.is_empty() { keeps_verdicts(settled, max_beats, wanted) }
-  claim names_changed_verdicts(result, settled, max_beats, wanted)
+  claim is_honest_warning(result, settled, max_beats, wanted)
 
-  (quick, fine) = other_sample_counts(settled.circuit.samples_per_beat)
+  (quick_samples, fine_samples) = other_sample_counts(settled.circuit.samples_per_beat)
+  quick = Rerun(settled, quick_samples, max_beats)
+  var lines = quick.lines(quick.moved())
 
-  // The quick check is too rough to question a verdict.
-  lines = differences(settled, quick, max_beats, [])
-  other = fine else return lines
-  if lines.is_empty() { return differences(settled, other, max_beats, wanted) }
-  if wanted.is_empty() { return lines }
-  lines + differences(settled, other, max_beats, wanted, only_verdicts: true)
+  // The fine check is slow, so it's left out when there's nothing for it to look for.
+  if fine_samples is some(samples) and (lines.is_empty() or not wanted.is_empty()) {
+    fine = Rerun(settled, samples, max_beats)
+    var doubted = fine.overturned(wanted)
+    if lines.is_empty() { doubted += fine.moved() }
+    lines += fine.lines(doubted)
+  }
+
+  lines
 }
 
 // Half the samples is a quick check, and mostly shows about how large the solver's error is. But
@@ -91,55 +71,43 @@ fn other_sample_counts(used: SamplesPerBeat) -> (SamplesPerBeat, SamplesPerBeat?
   if fine == used { (quick, none) } else { (quick, fine) }
 }
 
-// However little a reading moves, it gets a line if that changes the verdict of a target in
-// `wanted`. With `only_verdicts`, no other reading gets one.
-fn differences(
+fn Rerun.new(
   settled: SettledBeat,
-  other: SamplesPerBeat,
+  samples_per_beat: SamplesPerBeat,
   max_beats: BeatCount,
-  wanted: [Target],
-  only_verdicts: Bool = false,
-) -> List<Text> {
-  claim if result.is_empty() { has_same_verdicts(settled, other, max_beats, wanted) }
-  claim names_changes_at(result, settled, other, max_beats, wanted)
-
-  again = settling.settle(
-    Circuit { ..settled.circuit, samples_per_beat: other },
-    max_beats,
-  ) catch _ {
-    return [unsettled_line(other)]
+) -> Rerun {
+  reported = readings.measure(settled)
+  again = settling.settle(Circuit { ..settled.circuit, samples_per_beat }, max_beats) catch _ {
+    return Rerun { samples_per_beat, reported, found: none }
   }
 
-  found = readings.measure(settled)
-  found_again = readings.measure(again)
-  overturned =
-    wanted.filter(target => target.judge(found).is_met != target.judge(found_again).is_met)
-  theirs = checked_readings(found_again)
-  var lines = List<Text>()
-  for i, (label, value) in checked_readings(found) {
-    invariant every target in overturned {
-      Int(target.of) >= i
-        or lines.has(
-          moved_line(
-            other,
-            target.of.reading.label,
-            target.of.read(found_again),
-            target.of.read(found),
-          )
-        )
-    }
-
-    is_overturned = overturned.any(target => target.of.reading.label == label)
-    if is_overturned or (not only_verdicts and has_moved(value, theirs[i].1)) {
-      lines.push(moved_line(other, label, theirs[i].1, value))
-    }
-  }
-
-  lines
+  Rerun { samples_per_beat, reported, found: readings.measure(again) }
 }
 
-fn moved_line(other: SamplesPerBeat, label: Str, theirs: F64, reported: F64) -> Text {
-  "With {other} samples per beat, the {label} is {fixed(theirs, 2)} and not {fixed(reported, 2)}."
+// The readings that differ by more than is allowed.
+fn Rerun.moved(self) -> List<Reading> {
+  found = @found else return []
+  Reading.all.filter(reading => has_moved(compared(reading, @reported), compared(reading, found)))
+}
+
+// The readings whose targets change between met and missed, however little they differ.
+fn Rerun.overturned(self, wanted: [Target]) -> List<Reading> {
+  found = @found else return []
+  changed = wanted.filter(target => target.judge(@reported).is_met != target.judge(found).is_met)
+  changed.map(target => target.of.reading)
+}
+
+// One line for each of these readings, in the table's order, or just one if the rig didn't settle.
+fn Rerun.lines(self, doubted: [Reading]) -> List<Text> {
+  found = @found else return [unsettled_line(@samples_per_beat)]
+  Reading.all.filter(reading => doubted.has(reading)).map(reading => {
+    moved_line(@samples_per_beat, reading, compared(reading, found), compared(reading, @reported))
+  })
+}
+
+fn moved_line(other: SamplesPerBeat, reading: Reading, found: F64, reported: F64) -> Text {
+  "With {other} samples per beat, "
+    + "the {reading.label} is {fixed(found, 2)} and not {fixed(reported, 2)}."
 }
 
 fn unsettled_line(other: SamplesPerBeat) -> Text {
@@ -150,13 +118,5 @@ fn has_moved(reading: F64, other: F64) -> Bool {
   (other - reading).abs() > max(allowed_share * reading.abs(), allowed_difference)
 }
 
-// Every measurement and volume in the report. One that the beat doesn't have counts as 0.
-fn checked_readings(found: Readings) -> List<(Text, F64)> {
-  claim every quantity: Quantity {
-    result.get(Int(quantity)) is some((label, value))
-      and label == quantity.reading.label
-      and identical(value, quantity.read(found))
-  }
-
-  Reading.all.map(reading => (Text(reading.label), reading.value(found) else 0.0))
-}
+// A reading that the beat doesn't have counts as 0.
+fn compared(reading: Reading, found: Readings) -> F64 { reading.value(found) else 0.0 }

@@ -3,6 +3,7 @@ import ./phases { Tallies, Tally }
 import ./report
 import ./rigs
 import ./rounding
+import ./targets { Quantity }
 
 test "the example's time step is short enough once it's tuned, and only just too long before" {
   rig = rigs.parse(aortic_file())
@@ -60,7 +61,7 @@ test "each reading is checked under its own name" {
     },
   }
 
-  expect checked_readings(found).map(((label, value)) => "{label} {value}") == [
+  expect Reading.all.map(reading => "{reading.label} {compared(reading, found)}") == [
     "systolic pressure 120",
     "diastolic pressure 80",
     "mean pressure 95",
@@ -108,7 +109,7 @@ test "every measurement and volume that the report prints is checked" {
   volumes = printed_rows(report.volumes(settled, found), 2)
   printed = printed_rows(report.measurements(settled, found), 1)
     + volumes.map(((phase, value)) => ("{phase} volume", value))
-  checked = Map.of_pairs(checked_readings(found))
+  checked = Map.of(Reading.all, reading => (Text(reading.label), compared(reading, found)))
   unchecked = printed.filter(((label, value)) => {
     not (checked.get(label) is some(reading) and reading.is_near(value, 0.0051))
   })
@@ -141,9 +142,10 @@ test "readings that aren't doubted are near those from a far shorter step" {
   settled = settling.settle(circuit, 100)
   if not doubts(settled, 100, []).is_empty() { return }
   fine = settling.settle(Circuit { ..circuit, samples_per_beat: 128_000 }, 100)
-  right = checked_readings(readings.measure(fine))
-  for i, (_, value) in checked_readings(readings.measure(settled)) {
-    expect value.is_near(right[i].1, max(0.03 * value.abs(), 0.1))
+  (found, right) = (readings.measure(settled), readings.measure(fine))
+  for reading in Reading.all {
+    value = compared(reading, found)
+    expect value.is_near(compared(reading, right), max(0.03 * value.abs(), 0.1))
   }
 }
 
@@ -171,7 +173,8 @@ test "the quick check's lines are followed by one for each changed verdict, and 
   used = each(100, 300)
   (settled, fine) = (tuned_example(used), tuned_example(8 * used))
   (found, found_again) = (readings.measure(settled), readings.measure(fine))
-  quick = differences(settled, other_sample_counts(used).0, 100, [])
+  rerun = Rerun(settled, other_sample_counts(used).0, 100)
+  quick = rerun.lines(rerun.moved())
   expect not quick.is_empty()
 
   var wanted = List<Target>(), expected = copy quick
@@ -220,10 +223,11 @@ test "each reading whose verdict changes either way gets one line, in its usual 
     if is_met_now { target_between(of, settled, fine) } else { target_between(of, fine, settled) }
   })
 
-  lines = differences(settled, 4000, 100, wanted)
+  rerun = Rerun(settled, 4000, 100)
+  lines = rerun.lines(rerun.overturned(wanted) + rerun.moved())
   for i, quantity in Quantity.all { expect lines[i].contains("the {quantity.reading.label} is") }
 
   // At 100 samples, some of those also move by over 2%.
-  others = differences(settled, 4000, 100, []).filter(line => not lines[..5].has(line))
+  others = rerun.lines(rerun.moved()).filter(line => not lines[..5].has(line))
   expect lines[5..] == others
 }

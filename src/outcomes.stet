@@ -28,6 +28,13 @@ spec fn is_at_reported_settings(beat: SettledBeat) -> Bool {
   }
 }
 
+spec fn is_honest_at_reported_settings(warning: [Text]) -> Bool {
+  any report.settings(_, reported) returned _ {
+    reported.settle() returns settled
+      and accuracy.is_honest_warning(warning, settled, reported.max_beats(), reported.targets())
+  }
+}
+
 // Fails if the rig doesn't settle. With `as_set`, it turns no knobs.
 pub fn run(rig: Rig, as_set: Bool) -> Outcome {
   // There's one set of settings, and it's the rig as it was given, with only unlocked knobs turned.
@@ -70,26 +77,9 @@ pub fn run(rig: Rig, as_set: Bool) -> Outcome {
   claim before report.waveforms(beat) { is_at_reported_settings(beat) }
   claim if succeeds { is_at_reported_settings(result.settled) }
 
-  // With no warning, a much shorter time step gives the same verdicts.
-  claim if succeeds {
-    report.step_warning called or any report.settings(_, reported) returned _ {
-      reported.settle() returns settled
-        and accuracy.keeps_verdicts(settled, reported.max_beats(), reported.targets())
-    }
-  }
-
-  // With a warning, it names each reading whose verdict that step would change.
-  claim before report.step_warning(shown) {
-    any report.settings(_, reported) returned _ {
-      reported.settle() returns settled
-        and accuracy.names_changed_verdicts(
-          shown,
-          settled,
-          reported.max_beats(),
-          reported.targets(),
-        )
-    }
-  }
+  // The warning, or the lack of one, is honest about the verdicts at a much shorter time step.
+  claim if succeeds and report.step_warning never called { is_honest_at_reported_settings([]) }
+  claim before report.step_warning(shown) { is_honest_at_reported_settings(shown) }
 
   // The findings are what the report was given, so a summary can't say anything else.
   claim if succeeds {
