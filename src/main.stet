@@ -27,56 +27,62 @@ Options is cli.Cli {
   condition as "--condition NAME"
 }
 
-table Trouble | exit_code: u8 {
+table Exit    | code: u8 {
+  all_met     | 0
+  missed      | 1
   bad_input   | 2
   unsettled   | 3
   output_lost | 4
 }
 
-data Failure { trouble: Trouble, message: Text }
+// What ends a run early.
+data Failure { exit: Exit, message: Text }
 
-fn read_rig(options: Options) -> Rig {
-  text = io.read_text(options.rig_file.path()) catch e {
-    fail Failure { trouble: :bad_input, message: "{e}" }
+fn bad_input(message: Str) -> Failure { Failure { exit: :bad_input, message } }
+
+fn output_lost(message: Str) -> Failure { Failure { exit: :output_lost, message } }
+
+// The rig that the command line asks for. Its mistakes are reported in the order of these steps.
+fn requested_rig(options: Options) -> Rig {
+  var rig = read_rig(options.rig_file.path())
+  if options.summary { check_whole_series(rig, options) }
+  for move in options.moves { move_knob(edit rig, move) }
+  if options.condition is some(name) { pick_condition(rig, name) } else { rig }
+}
+
+fn read_rig(path: Path) -> Rig {
+  text = io.read_text(path) catch e { fail bad_input("{e}") }
+  rigs.parse(text) catch e { fail bad_input(e.message) }
+}
+
+fn check_whole_series(rig: Rig, options: Options) {
+  if rig.conditions().is_empty() or options.condition is not none {
+    fail bad_input("--summary needs a whole series: a rig file with conditions, and no --condition")
   }
+}
 
-  var rig = rigs.parse(text) catch e { fail Failure { trouble: :bad_input, message: e.message } }
-  if options.summary and (options.condition is not none or rig.conditions().is_empty()) {
-    fail Failure {
-      trouble: :bad_input,
-      message: "--summary needs a whole series: a rig file with conditions, and no --condition",
-    }
-  }
-
-  for move in options.moves {
-    (name, digits) = move.cut_last('=')
-    position = read_position(digits)
-      else fail Failure { trouble: :bad_input, message: "--set {move}: expected KNOB=POSITION" }
-    rig.set(name, position) catch e { fail Failure { trouble: :bad_input, message: e.message } }
-  }
-
-  wanted = options.condition else return rig
-  condition = rig.conditions().first_where(condition => condition.name == wanted)
-    else fail Failure { trouble: :bad_input, message: "there's no condition named {wanted}" }
-  rig.under(condition)
+// `move` is the value of one --set.
+fn move_knob(edit rig: Rig, move: Str) {
+  (name, digits) = move.cut_last('=')
+  position = read_position(digits) else fail bad_input("--set {move}: expected KNOB=POSITION")
+  rig.set(name, position) catch e { fail bad_input(e.message) }
 }
 
 fn read_position(digits: Str?) -> Position? { Position.of(try knobs.Number.read(try digits)) }
 
+fn pick_condition(rig: Rig, name: Str) -> Rig {
+  condition = rig.conditions().first_where(condition => condition.name == name)
+    else fail bad_input("there's no condition named {name}")
+  rig.under(condition)
+}
+
 fn protect_rig_file(options: Options) {
   csv = options.csv else return
-  is_same = io.is_same_file(csv.path(), options.rig_file.path()) catch e {
-    fail Failure { trouble: :bad_input, message: "{e}" }
-  }
-
-  if is_same {
-    fail Failure { trouble: :bad_input, message: "--csv would overwrite the rig file" }
-  }
+  is_same = io.is_same_file(csv.path(), options.rig_file.path()) catch e { fail bad_input("{e}") }
+  if is_same { fail bad_input("--csv would overwrite the rig file") }
 }
 
-fn lost_report(cause: io.Error) -> Failure {
-  Failure { trouble: :output_lost, message: "the report is incomplete: {cause}" }
-}
+fn lost_report(cause: io.Error) -> Failure { output_lost("the report is incomplete: {cause}") }
 
 // If a pipe's reader has left, `io.with_stdout` ends the program quietly. This fails instead, so
 // that a later condition or a CSV isn't dropped without a word.
@@ -93,12 +99,10 @@ fn warn_about(condition_name: Str, warning: Str) {
 }
 
 fn save_csv(path: Path, text: Str) {
-  io.save_or_print(path, add => add(text)) catch e {
-    fail Failure { trouble: :output_lost, message: "{e}" }
-  }
+  io.save_or_print(path, add => add(text)) catch e { fail output_lost("{e}") }
 }
 
-fn run_single(rig: Rig, options: Options) -> u8 {
+fn run_single(rig: Rig, options: Options) -> Exit {
   // The CSV and the exit code come from one run of this rig.
   claim outcomes.run.calls.size <= 1
   claim before outcomes.run(given, as_set) { identical(given, rig) and as_set == options.as_set }
@@ -109,12 +113,12 @@ fn run_single(rig: Rig, options: Options) -> u8 {
   claim if succeeds and options.csv is not none { save_csv returned _ }
   claim if succeeds {
     any report.verdicts(shown, _) returned _ {
-      result == if shown.all(verdict => verdict.is_met) { 0 } else { 1 }
+      result.code == if shown.all(verdict => verdict.is_met) { 0 } else { 1 }
     }
   }
 
   outcome = outcomes.run(rig, options.as_set) catch e {
-    fail Failure { trouble: :unsettled, message: "the rig didn't settle: {e.message()}" }
+    fail Failure { exit: :unsettled, message: "the rig didn't settle: {e.message()}" }
   }
 
   if options.csv is some(file) {
@@ -124,7 +128,7 @@ fn run_single(rig: Rig, options: Options) -> u8 {
     io.with_stdout(add => add(outcome.report)) catch e { fail lost_report(e) }
   }
 
-  if outcome.findings.has_miss() { 1 } else { 0 }
+  if outcome.findings.has_miss() { :missed } else { :all_met }
 }
 
 spec fn is_exit_code_of(exit_code: u8, rows: [Row]) -> Bool {
@@ -136,11 +140,15 @@ spec fn is_exit_code_of(exit_code: u8, rows: [Row]) -> Bool {
   exit_code == if are_all_met { 0 } else { 1 }
 }
 
-fn series_exit_code(rows: [Row]) -> u8 {
-  claim is_exit_code_of(result, rows)
+fn series_exit(rows: [Row]) -> Exit {
+  claim is_exit_code_of(result.code, rows)
 
-  if rows.any(row => row.findings is none) { return Trouble.unsettled.exit_code }
-  if rows.any(row => row.findings is some(findings) and findings.has_miss()) { 1 } else { 0 }
+  if rows.any(row => row.findings is none) { return :unsettled }
+  if rows.any(row => row.findings is some(findings) and findings.has_miss()) {
+    :missed
+  } else {
+    :all_met
+  }
 }
 
 spec fn missed_after_passing_over(row: Row) -> Bool {
@@ -150,7 +158,7 @@ spec fn missed_after_passing_over(row: Row) -> Bool {
     and searched.has_unsettled
 }
 
-fn run_series(rig: Rig, options: Options) -> u8 {
+fn run_series(rig: Rig, options: Options) -> Exit {
   require not rig.conditions().is_empty()
 
   // Every condition is run once, on this rig, and the summary has the rows that they left.
@@ -197,7 +205,7 @@ fn run_series(rig: Rig, options: Options) -> u8 {
   }
 
   claim if succeeds {
-    any summary.text(_, rows) returned _ { is_exit_code_of(result, rows) }
+    any summary.text(_, rows) returned _ { is_exit_code_of(result.code, rows) }
   }
 
   conditions = rig.conditions()
@@ -247,24 +255,24 @@ fn run_series(rig: Rig, options: Options) -> u8 {
     save_csv(file.path(), samples.take_text())
   }
 
-  series_exit_code(progress.rows)
+  series_exit(progress.rows)
 }
 
-fn run(options: Options) -> u8 {
-  // What's run is the rig as it was read.
+fn run(options: Options) -> Exit {
+  // What's run is the rig that was asked for.
   claim run_single.calls.size + run_series.calls.size <= 1
   claim before run_single(rig, asked) {
-    identical(asked, options) and any read_rig(_) returned given { identical(rig, given) }
+    identical(asked, options) and any requested_rig(_) returned given { identical(rig, given) }
   }
 
   claim before run_single(rig, _) { rig.conditions().is_empty() and not options.summary }
   claim before run_series(rig, asked) {
-    identical(asked, options) and any read_rig(_) returned given { identical(rig, given) }
+    identical(asked, options) and any requested_rig(_) returned given { identical(rig, given) }
   }
 
   claim if succeeds {
-    (any run_single(_, _) returned exit_code { result == exit_code })
-      or any run_series(_, _) returned exit_code { result == exit_code }
+    (any run_single(_, _) returned exit { result == exit })
+      or any run_series(_, _) returned exit { result == exit }
   }
 
   // The only file that's written is the CSV, once it's been found not to be the rig file.
@@ -276,17 +284,19 @@ fn run(options: Options) -> u8 {
       and io.is_same_file(path, options.rig_file.path()) returned false
   }
 
-  rig = read_rig(options)
+  rig = requested_rig(options)
   protect_rig_file(options)
   if rig.conditions().is_empty() { run_single(rig, options) } else { run_series(rig, options) }
 }
 
 fn main() -> u8 {
-  claim every run(_) returned exit_code { result == exit_code }
+  claim every run(_) returned exit { result == exit.code }
   claim never uses files except [files.read, run]
 
   options = cli.read<Options>("valvebench", reject_repeats: true) catch e { return cli.report(e) }
-  run(options) catch e {
-    io.report(e.trouble.exit_code, "valvebench: {system.unquoted_line(e.message)}")
+  exit = run(options) catch e {
+    return io.report(e.exit.code, "valvebench: {system.unquoted_line(e.message)}")
   }
+
+  exit.code
 }
