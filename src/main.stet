@@ -8,6 +8,7 @@ import ./outcomes
 import ./report
 import ./rigs { Rig }
 import ./series { Series }
+import ./settling { SettledBeat, Unsettled }
 import ./summary { Row }
 
 // Simulates a heart valve test rig, and finds the knob positions that meet its targets.
@@ -90,6 +91,8 @@ fn print_part(text: Str) {
   io.write_stdout(text) catch e { fail lost_report(e) }
 }
 
+fn unsettled_message(reason: Unsettled) -> Text { "the rig didn't settle: {reason.message()}" }
+
 const passed_over_warning =
   "a target was missed, and some settings were passed over, because the rig didn't settle there"
 
@@ -118,7 +121,7 @@ fn run_single(rig: Rig, options: Options) -> Exit {
   }
 
   outcome = outcomes.run(rig, options.as_set) catch e {
-    fail Failure { exit: :unsettled, message: "the rig didn't settle: {e.message()}" }
+    fail Failure { exit: :unsettled, message: unsettled_message(e) }
   }
 
   if options.csv is some(file) {
@@ -156,6 +159,39 @@ spec fn missed_after_passing_over(row: Row) -> Bool {
     and (any verdict in findings.verdicts { not verdict.is_met })
     and findings.coverage is some(searched)
     and searched.has_unsettled
+}
+
+spec fn has_warned_of_passing_over(rows: [Row]) -> Bool {
+  every row in rows {
+    if missed_after_passing_over(row) { warn_about(row.name, passed_over_warning) called }
+  }
+}
+
+// Runs the next condition, and prints its heading and report. Returns none if it doesn't settle.
+fn run_with_report(edit progress: Series) -> SettledBeat? {
+  name = progress.next_condition().name
+  print_part("Condition {progress.rows.size + 1} of {progress.rig.conditions().size}: {name}\n\n")
+  outcome = progress.run_next() catch e {
+    print_part("NOT SETTLED: {e.message()}\n\n")
+    warn_about(name, unsettled_message(e))
+    return none
+  }
+
+  print_part("{outcome.report}\n")
+  outcome.settled
+}
+
+// The same for --summary, which only gives warnings.
+fn run_without_report(edit progress: Series) -> SettledBeat? {
+  name = progress.next_condition().name
+  outcome = progress.run_next() catch e {
+    warn_about(name, unsettled_message(e))
+    return none
+  }
+
+  // The report would have said this, and the table has no place for it.
+  if outcome.findings.passed_over_and_missed() { warn_about(name, passed_over_warning) }
+  outcome.settled
 }
 
 fn run_series(rig: Rig, options: Options) -> Exit {
@@ -197,56 +233,31 @@ fn run_series(rig: Rig, options: Options) -> Exit {
 
   // Even with no reports, a miss doesn't hide that settings were passed over.
   claim if succeeds and options.summary {
-    any summary.text(_, rows) returned _ {
-      every row in rows {
-        if missed_after_passing_over(row) { warn_about(row.name, passed_over_warning) called }
-      }
-    }
+    any summary.text(_, rows) returned _ { has_warned_of_passing_over(rows) }
   }
 
   claim if succeeds {
     any summary.text(_, rows) returned _ { is_exit_code_of(result.code, rows) }
   }
 
-  conditions = rig.conditions()
   var progress = Series(rig, options.as_set), samples = beat_csv.start(is_series: true)
-  for index, condition in conditions {
+  for index in 0..rig.conditions().size {
     invariant progress.rows.size == index and identical(progress.rig, rig)
     invariant if options.summary { print_part.calls.size == 0 }
+    invariant if options.summary { has_warned_of_passing_over(progress.rows) }
     invariant if options.csv is not none {
       beat_csv.add_rows.calls.size == progress.rows.count(row => row.findings is not none)
     }
 
-    invariant every row in progress.rows {
-      if options.summary and missed_after_passing_over(row) {
-        warn_about(row.name, passed_over_warning) called
-      }
+    name = progress.next_condition().name
+    settled = if options.summary {
+      run_without_report(edit progress)
+    } else {
+      run_with_report(edit progress)
     }
 
-    if not options.summary {
-      print_part("Condition {index + 1} of {conditions.size}: {condition.name}\n\n")
-    }
-
-    spec earlier = progress.rows
-    outcome = progress.run_next() catch e {
-      prove every i in 0..index { identical(progress.rows[i], earlier[i]) }
-      if not options.summary { print_part("NOT SETTLED: {e.message()}\n\n") }
-      warn_about(condition.name, "the rig didn't settle: {e.message()}")
-      continue
-    }
-
-    prove every i in 0..index { identical(progress.rows[i], earlier[i]) }
-    prove progress.rows[index].name == condition.name
-    prove missed_after_passing_over(progress.rows[index]) == outcome.findings.has_doubtful_miss()
-    if not options.summary {
-      print_part("{outcome.report}\n")
-    } else if outcome.findings.has_doubtful_miss() {
-      // The report would have said this, and the table has no place for it.
-      warn_about(condition.name, passed_over_warning)
-    }
-
-    if options.csv is not none {
-      beat_csv.add_rows(edit samples, condition.name, outcome.settled)
+    if options.csv is not none and settled is some(beat) {
+      beat_csv.add_rows(edit samples, name, beat)
     }
   }
 

@@ -121,6 +121,6 @@ pub fn run(rig: Rig, as_set: Bool) -> Outcome {
 pub fn Findings.has_miss(self) -> Bool { targets.count_missed(@verdicts) > 0 }
 
 // Whether the search ended in a miss after it had passed over settings that didn't settle.
-pub fn Findings.has_doubtful_miss(self) -> Bool {
+pub fn Findings.passed_over_and_missed(self) -> Bool {
   @has_miss() and @coverage is some(searched) and searched.has_unsettled
 }

@@ -1,7 +1,7 @@
 // Runs a rig's conditions in order, carrying the knobs' positions from each one to the next.
 import ./knobs { Setting, setting_of }
 import ./outcomes { Outcome }
-import ./rigs { Rig }
+import ./rigs { Condition, Rig }
 import ./summary { Row }
 
 // `rig` stays as it was read, so no condition can pick up another's fields.
@@ -19,6 +19,8 @@ pub fn Series.new(rig: Rig, as_set: Bool) -> Series {
 
   Series { rig, as_set, setting: rig.setting(), rows: [] }
 }
+
+pub fn Series.next_condition(self) -> read Condition { @rig.conditions()[@rows.size] }
 
 // Fails if the condition doesn't settle, which turns no knob. The series can still go on.
 pub fn Series.run_next(edit self) -> Outcome {
@@ -50,7 +52,7 @@ pub fn Series.run_next(edit self) -> Outcome {
     outcomes.run failed _ and @rows[old @rows.size].findings is none and @setting == old @setting
   }
 
-  condition = @rig.conditions()[@rows.size]
+  condition = @next_condition()
   outcome = outcomes.run(@rig.under(condition).with_setting(@setting), @as_set) catch e {
     @rows.push(Row { name: condition.name, findings: none })
     fail e
