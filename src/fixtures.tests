@@ -82,6 +82,11 @@ pub fn lock(knob: Str) -> Change {
   ("\"name\": \"{knob}\",", "\"name\": \"{knob}\", \"locked\": true,")
 }
 
+// The example, for tests that search it and so run it many times.
+pub fn quick_rig(changes: [Change] = []) -> Rig {
+  rigs.parse(aortic_file(changes + [set_samples(300)]))
+}
+
 // A fourth knob, which has no step, in place of the first section's fixed resistance.
 pub const plug_knob: List<Change> = [
   (`"resistance_mmhg_s_per_ml": 0.04`, `"resistance_mmhg_s_per_ml": "plug"`),

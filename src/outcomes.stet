@@ -1,13 +1,14 @@
 // One run of a rig, from the search for its settings to the text of its report.
 import ./accuracy
 import ./knobs { Knob }
+import ./logbook { Coverage }
 import ./phases
 import ./readings { Readings }
 import ./report
 import ./rigs { Rig }
 import ./settling { SettledBeat }
 import ./targets { Verdict }
-import ./tuning { Coverage }
+import ./tuning
 
 // What a report says, without the beat's samples, which are too many to keep through a series.
 pub data Findings {

@@ -1,6 +1,7 @@
 // The sections of one run's report.
 import unicode
 import ./knobs { position_text }
+import ./logbook { Coverage }
 import ./phases
 import ./plot { Trace }
 import ./readings { Reading, Readings }
@@ -8,7 +9,6 @@ import ./rigs { Rig }
 import ./rounding { fixed }
 import ./settling { SettledBeat }
 import ./targets { Verdict }
-import ./tuning { Coverage }
 
 // `before` is the rig as the technician has it now.
 pub fn settings(before: Rig, after: Rig) -> Text {

@@ -1,9 +1,8 @@
-import ./fixtures { Change, aortic_file, set_max_beats, set_samples }
+import random
+import ./fixtures { quick_rig, set_max_beats }
+import ./readings
 import ./rounding
-
-fn quick_rig(changes: [Change] = []) -> Rig {
-  rigs.parse(aortic_file(changes + [set_samples(300)]))
-}
+import ./targets
 
 // The labels of the targets that the rig misses as it's set.
 fn misses(rig: Rig) -> List<Text> {
@@ -73,65 +72,12 @@ test "on a small panel, no setting is better than the one chosen" {
   }
 }
 
-test "before it gives up on a panel of 500 settings, it has tried each one" {
-  set_time_limit(120s)
-  rig = rigs.parse(aortic_file([
-    set_samples(100),
-    set_max_beats(2),  // so that none settles
-    (`"at": 60, "step": 0.5`, `"at": 30, "step": 25`),
-    (`"at": 3, "step": 0.5`, `"at": 1, "step": 1.5`),
-    (`"at": 3, "step": 0.1`, `"at": 0, "step": 1.1`),
-  ]))
-  var search = Search { rig, reaches: rig.reaches() }
-  expect search.reaches == [(0, 4), (0, 9), (0, 9)]
-  search.run(rig.setting())
-  expect search.tried.size == 500
-}
-
-test "of settings that miss equally many targets, the nearest is chosen" {
-  var search = Search { rig: quick_rig(), reaches: [] }
-  for click, (errors, missed) in [
-    ([1.1, 1.1], 2),
-    ([0.0, 9.0], 1),
-    ([0.5, -3.0], 1),
-    ([4.0, 0.0], 1),
-  ] {
-    search.tried[[click]] = Trial { setting: [click], errors, missed }
-  }
-
-  expect search.best()?.setting == [2]
-}
-
 test "two targets that are out of reach don't take the other two with them" {
   set_time_limit(120s)
   tuned = tune(quick_rig([
     (`"value": 80,`, `"value": 200, "tolerance": 2 }, { "of": "mean_mmhg", "value": 20,`),
   ])).rig
   expect misses(tuned).size == 2
-}
-
-test "balancing meets a target that the least sum of squares leaves just outside" {
-  set_time_limit(120s)
-  fine = (`"at": 3, "step": 0.1`, `"at": 5, "step": 0.001`)
-  found = readings.measure(quick_rig([fine]).settle())
-
-  // These are all met as the rig is set, but two of them pull the resistance up against the third.
-  rig = quick_rig([
-    fine,
-    (`"value": 120,`, "\"value\": {rounding.figure(found.systolic_mmhg + 1.7)},"),
-    (`"value": 80,`, "\"value\": {rounding.figure(found.diastolic_mmhg + 1.7)},"),
-    (
-      `"output_l_per_min", "value": 5, "tolerance": 0.1`,
-      "\"mean_mmhg\", \"value\": {rounding.figure(found.mean_mmhg - 1.7)}, \"tolerance\": 2",
-    ),
-  ])
-  weights = [1.0, 1.0, 1.0]
-  var search = Search { rig, reaches: [(60, 60), (4, 4), (0, 10_000)] }
-  from = search.try_all([[60, 4, 5500]])[0]
-  nearest = search.descend(from, weights)
-  expect nearest.missed == 1 and not search.is_done()
-  search.balance(nearest, weights)
-  expect search.is_done()
 }
 
 test "targets that were read off some real setting are met" {
@@ -149,8 +95,6 @@ test "targets that were read off some real setting are met" {
   expect misses(tune(rig).rig).is_empty()
 }
 
-expect choices(3, 2) == [[0, 1], [0, 2], [1, 2]]
-
 const coarse_knob_file: [u8] = embed "../test/coarse_knob.json"
 
 test "a target that needs large clicks of a coarse knob is met" {
@@ -166,11 +110,4 @@ test "targets that are only met far along one knob's dial are met" {
   set_time_limit(120s)
   file = each(far_plug_file.utf8_lossy(), far_air_file.utf8_lossy())
   expect misses(tune(rigs.parse(file)).rig) == []
-}
-
-test "a sweep reaches both ends of a dial, each click of a coarse one, and none of a locked one" {
-  search = Search { rig: quick_rig(), reaches: [(0, 200), (0, 2), (7, 7)] }
-  expect search.stops([9, 1, 7], 0).map(setting => setting[0]) == [0, 50, 100, 150, 200]
-  expect search.stops([9, 1, 7], 1) == [[9, 0, 7], [9, 1, 7], [9, 2, 7]]
-  expect search.stops([9, 1, 7], 2).is_empty()
 }
