@@ -3,7 +3,7 @@ import ./circuits { Circuit, SamplesPerBeat, max_samples_per_beat }
 import ./readings { Reading, Readings }
 import ./rounding { fixed }
 import ./settling { BeatCount, SettledBeat }
-import ./targets { Target, meets }
+import ./targets { Quantity, Target, meets }
 
 const allowed_share = 0.02
 const allowed_difference = 0.05  // in the reading's own unit, for readings near 0
@@ -58,6 +58,21 @@ pub fn doubts(settled: SettledBeat, max_beats: BeatCount, wanted: [Target]) -> L
     var doubted = fine.overturned(wanted)
     if lines.is_empty() { doubted += fine.moved() }
     lines += fine.lines(doubted)
+
+    // Each overturned target's line has the numbers that its two verdicts came from.
+    prove if fine.found is some(found) {
+      every target in wanted {
+        meets(target, fine.reported) == meets(target, found)
+          or lines.has(
+            moved_line(
+              samples,
+              target.of.reading,
+              target.of.read(found),
+              target.of.read(fine.reported),
+            )
+          )
+      }
+    }
   }
 
   lines
@@ -92,6 +107,12 @@ fn Rerun.moved(self) -> List<Reading> {
 
 // The readings whose targets change between met and missed, however little they differ.
 fn Rerun.overturned(self, wanted: [Target]) -> List<Reading> {
+  claim if @found is some(found) {
+    every target in wanted {
+      meets(target, @reported) == meets(target, found) or result.has(target.of.reading)
+    }
+  }
+
   found = @found else return []
   changed = wanted.filter(target => target.judge(@reported).is_met != target.judge(found).is_met)
   changed.map(target => target.of.reading)
@@ -99,6 +120,19 @@ fn Rerun.overturned(self, wanted: [Target]) -> List<Reading> {
 
 // One line for each of these readings, in the table's order, or just one if the rig didn't settle.
 fn Rerun.lines(self, doubted: [Reading]) -> List<Text> {
+  claim if @found is some(found) {
+    every reading in doubted {
+      result.has(
+        moved_line(
+          @samples_per_beat,
+          reading,
+          compared(reading, found),
+          compared(reading, @reported),
+        )
+      )
+    }
+  }
+
   found = @found else return [unsettled_line(@samples_per_beat)]
   Reading.all.filter(reading => doubted.has(reading)).map(reading => {
     moved_line(@samples_per_beat, reading, compared(reading, found), compared(reading, @reported))
@@ -119,4 +153,10 @@ fn has_moved(reading: F64, other: F64) -> Bool {
 }
 
 // A reading that the beat doesn't have counts as 0.
-fn compared(reading: Reading, found: Readings) -> F64 { reading.value(found) else 0.0 }
+fn compared(reading: Reading, found: Readings) -> F64 {
+  claim every quantity: Quantity {
+    if quantity.reading == reading { identical(result, quantity.read(found)) }
+  }
+
+  reading.value(found) else 0.0
+}

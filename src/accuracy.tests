@@ -3,7 +3,6 @@ import ./phases { Tallies, Tally }
 import ./report
 import ./rigs
 import ./rounding
-import ./targets { Quantity }
 
 test "the example's time step is short enough once it's tuned, and only just too long before" {
   rig = rigs.parse(aortic_file())

@@ -38,6 +38,8 @@ pub fn try_setting(rig: Rig, setting: Setting) -> Trial? {
 
 // Returns the trials of those settings that settle.
 pub fn Logbook.try_all(edit self, settings: [Setting]) -> List<Trial> {
+  claim identical(@rig, old @rig) and every setting, _ in old @tried { @tried.has(setting) }
+
   fresh = Set.of(settings.filter(setting => not @tried.has(setting))).keys()
   rig = @rig
   trials = cores.map(fresh, setting => try_setting(rig, setting))
