@@ -38,8 +38,8 @@
   `samples_per_beat` is from 100 to 1,000,000, and `beats_per_minute` is at most 10,000.
 - A knob's calibration has to rise or fall all the way. A knob has to set something, and may set
   several parts of one kind.
-- A condition's field may be left out, but not null, and so may `conditions`. `"targets": []` gives a
-  condition no targets. Names that differ only in case are different names.
+- A condition's field may be left out, but not null, and so may `conditions`. `"targets": []` gives
+  a condition no targets. Names that differ only in case are different names.
 
 ### Settling
 - A beat runs from the start of one stroke to the start of the next, and every run starts from rest.
@@ -49,8 +49,8 @@
 
 ### The measurements
 - Forward flow is any sample whose water goes forward. Closing runs from the end of forward flow
-  until the leaflets first seat, even if that's early in the next beat, and the rest is leakage. So a
-  valve that never seats has no leakage, unless it has no forward flow either.
+  until the leaflets first seat, even if that's early in the next beat, and the rest is leakage. So
+  a valve that never seats has no leakage, unless it has no forward flow either.
 - Systolic, diastolic and mean pressure are taken in the first section's chamber. The pressure drop
   is from the pump chamber to there, with no pressure recovery.
 - The mean and peak drop, the RMS flow and the orifice area cover forward flow with a positive drop.
@@ -59,19 +59,19 @@
 - Each printed number is rounded by itself, so the volumes may not add up in the last place.
 - The time step warning comes from two more runs. The first has half the samples (twice as many, if
   there are under 200), and gives a line for each measurement or volume that moves by over 2% and
-  over 0.05. The second has eight times the samples, up to 1,000,000. It adds a line for each reading
-  whose verdict changes, even one that's already named, and, if the first gave no line, for each that
-  moves. A run that doesn't settle gives one line that says so. Within a run, the lines are in one
-  fixed order, with at most one for a reading. The second run is left out if the rig already has
-  1,000,000 samples, or if it has no targets and the first gave a line. The phases' times aren't
-  checked.
+  over 0.05. The second has eight times the samples, up to 1,000,000. It adds a line for each
+  reading whose verdict changes, even one that's already named, and, if the first gave no line, for
+  each that moves. A run that doesn't settle gives one line that says so. Within a run, the lines
+  are in one fixed order, with at most one for a reading. The second run is left out if the rig
+  already has 1,000,000 samples, or if it has no targets and the first gave a line. The phases'
+  times aren't checked.
 
 ### The search
 - If the knobs already meet every target, none is turned.
 - Of the settings that were tried, the one with the fewest misses wins, and then the nearest. So two
   targets aren't both missed a little to share the blame.
-- A setting is passed over if the rig doesn't settle there, for any reason, even if it's the starting
-  one. If the search finds none that settles, the message is about the starting one.
+- A setting is passed over if the rig doesn't settle there, for any reason, even if it's the
+  starting one. If the search finds none that settles, the message is about the starting one.
 
 ### The options and the output
 - `--set` can move a locked knob.
@@ -83,6 +83,6 @@
   file is reported first, and one in `--set` or in `--condition`'s name isn't.
 - A series prints each report as it's ready, and saves the CSV after the summary. With `--summary`,
   the table is only printed once every condition has run.
-- If any printing is lost, the run stops there, says so, exits with 4 and saves no CSV. That includes
-  a closed pipe, as after `| head`, except that a single report with no `--csv` then ends quietly by
-  SIGPIPE.
+- If any printing is lost, the run stops there, says so, exits with 4 and saves no CSV. That
+  includes a closed pipe, as after `| head`, except that a single report with no `--csv` then ends
+  quietly by SIGPIPE.
