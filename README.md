@@ -221,7 +221,7 @@ whether any setting was passed over.
 
 **Finding a setting on a larger panel** isn't certain. On 2,000 random rigs with tight targets that
 could all be met, at 1,000 samples a beat, the search misses in 1. `stet run slow/search_trial.stet`
-repeats that in 7 to 26 minutes, and fails if the figure has changed. The figure says nothing of
+repeats that in 7 to 30 minutes, and fails if the figure has changed. The figure says nothing of
 targets that can't all be met, where the search sometimes gives up more of them than it has to.
 
 **Reading your input** is only tested. That covers the rig file, `--set` and `--condition`, that
